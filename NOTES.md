@@ -1,0 +1,13 @@
+# Notes
+
+## Open questions about the spec
+- **Is the time around a marked jump covered?** The spec only says that no rule reaches across one. Here the time from the reading before a jump to the reading after it is uncovered, since covering it would mean guessing the rate on each side. A user who knows both rates gives two readings at the jump's tick, and loses no time.
+- **Does a steep decay fall back to straight lines?** A parabola through 100, 10 and 1 dips below zero, but those readings are an exact decay. Here decay is tried first, and the fallback applies where a parabola would otherwise have been used.
+
+## Rules that must always hold
+1. Covered and uncovered ticks add up exactly to my window's length.
+2. No rule reaches across a jump that I marked or a gap longer than I allowed, and all the other time between my readings is covered.
+3. Between nonnegative readings I never get a negative amount: where a parabola would dip below zero, I get straight lines.
+4. The running total at a tick is the total of the window that ends there.
+5. At the moment that I'm given, my amount has been reached, and it hadn't been before.
+6. Readings that make no sense are refused, and never turned into a total.

@@ -1,0 +1,38 @@
+// What a meter records, and the checks that it has to pass.
+
+// These are the widest bounds for which the length of every window fits in an Int.
+pub const first_tick = -(1 << 62)
+pub const last_tick = (1 << 62) - 1
+
+// A moment, in whatever unit the caller's clock counts.
+pub type Tick = Int where first_tick <= it <= last_tick
+
+// This leaves an F64 enough room for the total of any window, and for the steps of fitting a curve.
+pub const max_rate = 1e250
+
+// The rate is an amount per tick.
+pub data Reading { tick: Tick, rate: F64 }
+
+// Says why readings were refused. Each number is the index of a reading.
+pub type BadReadings = rate_out_of_range(Int) | out_of_order(Int) | repeated_tick(Int)
+
+pub BadReadings is Shown {
+  fn text(self) -> Text {
+    match self {
+      :rate_out_of_range(at) => "the rate of reading {at} isn't a number between -1e250 and 1e250"
+      :out_of_order(at) => "reading {at} is earlier than the one before it"
+      :repeated_tick(at) => "reading {at} has the same tick as the one before it"
+    }
+  }
+}
+
+pub fn validate(readings: [Reading]) fails BadReadings {
+  for at, reading in readings {
+    if not (reading.rate.abs() <= max_rate) { fail :rate_out_of_range(at) }
+    if at == 0 { continue }
+
+    // Sorting would hide a clock that was set back, and shuffle two series into one.
+    if reading.tick < readings[at - 1].tick { fail :out_of_order(at) }
+    if reading.tick == readings[at - 1].tick { fail :repeated_tick(at) }
+  }
+}

@@ -11,3 +11,7 @@
 4. The running total at a tick is the total of the window that ends there.
 5. At the moment that I'm given, my amount has been reached, and it hadn't been before.
 6. Readings that make no sense are refused, and never turned into a total.
+
+## Other rules
+- If the time between two readings is too long and also has a jump, its gap's reason is `:jump`.
+- A jump outside the readings, or one that's marked twice, is accepted.

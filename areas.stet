@@ -2,12 +2,17 @@
 
 pub module
 
+import ./breaks { Jumps }
 import ./readings as input
 import ./timeline { Span }
 
 pub type Tick = input.Tick
 pub type Reading = input.Reading
 pub type BadReadings = input.BadReadings
+pub type Gap = timeline.Gap
+pub type Reason = breaks.Reason
+
+pub type MaxGap = Int where it >= 0
 
 // What a window holds. Uncovered ticks add nothing to the amount.
 pub data Total { amount: F64, covered: Int, uncovered: Int }
@@ -22,10 +27,15 @@ pub BackwardWindow is Shown {
 // The rate at every tick that a set of readings covers.
 pub type Curve { spans: List<Span> }
 
-// Fits a curve to readings that are in order of time.
-pub fn Curve.new(readings: [Reading]) -> Curve fails BadReadings {
-  input.validate(readings)
-  Curve { spans: timeline.lay_out(readings) }
+// Fits a curve to readings that are in order of time. Neighboring readings are joined if they're at
+// most `max_gap` ticks apart, and none of the `jumps`, which can be in any order, separates them.
+//
+// One reading at a jump's tick is the rate after the jump. Two are the rates before and after it.
+pub fn Curve.new(readings: [Reading], max_gap: MaxGap, jumps: [Tick] = []) -> Curve
+    fails BadReadings {
+  marked = Jumps(jumps)
+  input.validate(readings, marked)
+  Curve { spans: timeline.lay_out(readings, marked, max_gap) }
 }
 
 // Returns the total for the window that starts at `from` and stops just before `to`.
@@ -33,12 +43,30 @@ pub fn Curve.total(self, from: Tick, to: Tick) -> Total fails BackwardWindow {
   if to < from { fail BackwardWindow { from, to } }
 
   var total = Total { amount: 0.0, covered: 0, uncovered: 0 }
-  for span in @spans[@spans.partition_point(span => span.to() < from)..] {
-    total.add(span, max(from, span.from()), min(to, span.to()))
-    if span.to() >= to { break }
+  for span in @spans_in(from, to) { total.add(span, max(from, span.from()), min(to, span.to())) }
+  total
+}
+
+// Returns the uncovered parts of a window in order, each with its reason.
+pub fn Curve.gaps(self, from: Tick, to: Tick) -> List<Gap> fails BackwardWindow {
+  if to < from { fail BackwardWindow { from, to } }
+
+  var gaps = List<Gap>()
+  for span in @spans_in(from, to) {
+    :uncovered(gap) = span else continue
+    part = Gap { from: max(from, gap.from), to: min(to, gap.to), reason: gap.reason }
+    if part.from < part.to { gaps.push(part) }
   }
 
-  total
+  gaps
+}
+
+// Returns the spans that overlap or touch a window.
+fn Curve.spans_in(self, from: Tick, to: Tick) -> [Span] {
+  require from <= to
+
+  first = @spans.partition_point(span => span.to() < from)
+  @spans[first..@spans.partition_point(span => span.from() <= to)]
 }
 
 // Adds the part of a span that lies between two of its ticks.

@@ -1,4 +1,5 @@
 // What a meter records, and the checks that it has to pass.
+import ./breaks { Jumps }
 
 // These are the widest bounds for which the length of every window fits in an Int.
 pub const first_tick = -(1 << 62)
@@ -21,18 +22,23 @@ pub BadReadings is Shown {
     match self {
       :rate_out_of_range(at) => "the rate of reading {at} isn't a number between -1e250 and 1e250"
       :out_of_order(at) => "reading {at} is earlier than the one before it"
-      :repeated_tick(at) => "reading {at} has the same tick as the one before it"
+      :repeated_tick(at) => "reading {at} repeats a tick, which only a pair at a marked jump may do"
     }
   }
 }
 
-pub fn validate(readings: [Reading]) fails BadReadings {
+pub fn validate(readings: [Reading], jumps: Jumps) fails BadReadings {
   for at, reading in readings {
     if not (reading.rate.abs() <= max_rate) { fail :rate_out_of_range(at) }
     if at == 0 { continue }
 
     // Sorting would hide a clock that was set back, and shuffle two series into one.
     if reading.tick < readings[at - 1].tick { fail :out_of_order(at) }
-    if reading.tick == readings[at - 1].tick { fail :repeated_tick(at) }
+
+    // Only a jump has two rates at one tick, and nothing has three.
+    if reading.tick == readings[at - 1].tick {
+      is_third = at >= 2 and readings[at - 2].tick == reading.tick
+      if is_third or not jumps.has(reading.tick) { fail :repeated_tick(at) }
+    }
   }
 }

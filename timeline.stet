@@ -1,9 +1,8 @@
 // Divides all of time into spans, each of which is either covered by a stretch or uncovered.
+import ./breaks { Jumps, Reason, break_before }
+import ./fit { fit_run }
 import ./readings { Reading, Tick, first_tick, last_tick }
 import ./stretch { Stretch }
-
-// Why some time is uncovered.
-pub type Reason = outside_readings
 
 pub type Span = covered(Stretch) | uncovered(Gap)
 
@@ -24,19 +23,25 @@ pub fn Span.to(self) -> Tick {
 }
 
 // Returns the span that ends at each reading, and then the one that follows the last.
-pub fn lay_out(readings: [Reading]) -> List<Span> {
-  var spans = List<Span>(), from = first_tick
-  for at, reading in readings {
-    spans.push(
-      if at == 0 {
-        :uncovered(Gap { from, to: reading.tick, reason: :outside_readings })
-      } else {
-        :covered(Stretch { start: readings[at - 1], end: reading })
-      }
-    )
-    from = reading.tick
+pub fn lay_out(readings: [Reading], jumps: Jumps, max_gap: Int) -> List<Span> {
+  first = readings.first() else return [uncovered(first_tick, last_tick, :outside_readings)]
+  var spans: List<Span> = [uncovered(first_tick, first.tick, :outside_readings)]
+  var run_start = 0
+  for at in 1..readings.size {
+    reason = break_before(readings, at, jumps, max_gap) else continue
+    add_run(edit spans, readings[run_start..at])
+    spans.push(uncovered(readings[at - 1].tick, readings[at].tick, reason))
+    run_start = at
   }
 
-  spans.push(:uncovered(Gap { from, to: last_tick, reason: :outside_readings }))
+  add_run(edit spans, readings[run_start..])
+  spans.push(uncovered(readings[readings.size - 1].tick, last_tick, :outside_readings))
   spans
 }
+
+// The fitting is given one run at a time, so it can't reach across a break.
+fn add_run(edit spans: List<Span>, run: [Reading]) {
+  for stretch in fit_run(run) { spans.push(:covered(stretch)) }
+}
+
+fn uncovered(from: Tick, to: Tick, reason: Reason) -> Span { :uncovered(Gap { from, to, reason }) }

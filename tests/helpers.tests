@@ -1,5 +1,39 @@
-import areas { Reading }
+import areas { Curve, Reading, Tick }
 
 pub fn series(points: [(Int, F64)]) -> List<Reading> {
   points.map(((tick, rate)) => Reading { tick, rate })
 }
+
+// Returns a curve with no jumps, on which every gap is bridged.
+pub fn joined(points: [(Int, F64)]) -> Curve { Curve(series(points), max_gap: Int.max_value()) }
+
+type Step = Int where 0 <= it <= 9
+type Level = Int where -9 <= it <= 40
+type Mark = Int where -2 <= it <= 60
+type Steps = List<(Step, Level)> where it.size <= 14
+
+// What a test generates to get a meter's record. The ticks are few, so that jumps land on readings.
+pub data Sample { steps: Steps, marks: List<Mark>, max_gap: Step }
+
+// A step of 0 makes a pair of readings at one tick, unless there's a pair there already.
+pub fn Sample.readings(self) -> List<Reading> {
+  var readings = List<Reading>(), tick = 0
+  for (step, level) in @steps {
+    tick += step
+    if readings.count(other => other.tick == tick) == 2 { tick += 1 }
+    readings.push(Reading { tick, rate: F64(level) / 10.0 })
+  }
+
+  readings
+}
+
+pub fn Sample.jumps(self) -> List<Tick> {
+  ticks = @readings().map(reading => reading.tick)
+  pairs = ticks.filter(tick => ticks.count(other => other == tick) == 2)
+  pairs + @marks.first_items(3).map(mark => Tick(mark))
+}
+
+pub fn Sample.curve(self) -> Curve { Curve(@readings(), @max_gap, @jumps()) }
+
+// A tick before, among or after a sample's readings.
+pub type SampleTick = Int where -3 <= it <= 130

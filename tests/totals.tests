@@ -1,44 +1,44 @@
-import areas { BackwardWindow, Curve, Total }
-import ./helpers { series }
+import areas { BackwardWindow, Total }
+import ./helpers { joined }
 
 test "two readings make a trapezoid" {
-  curve = Curve(series([(10, 2.0), (14, 6.0)]))
+  curve = joined([(10, 2.0), (14, 6.0)])
   expect curve.total(10, 14) == Total { amount: 16.0, covered: 4, uncovered: 0 }
   expect curve.total(11, 13) == Total { amount: 8.0, covered: 2, uncovered: 0 }
   expect curve.total(12, 12) == Total { amount: 0.0, covered: 0, uncovered: 0 }
 }
 
 test "time before the first reading and after the last is uncovered" {
-  curve = Curve(series([(10, 2.0), (14, 6.0), (16, 8.0)]))
+  curve = joined([(10, 2.0), (14, 6.0), (16, 8.0)])
   expect curve.total(0, 20) == Total { amount: 30.0, covered: 6, uncovered: 14 }
   expect curve.total(16, 20) == Total { amount: 0.0, covered: 0, uncovered: 4 }
 }
 
 test "fewer than two readings cover nothing" {
   nothing = Total { amount: 0.0, covered: 0, uncovered: 9 }
-  expect Curve([]).total(0, 9) == nothing
-  expect Curve(series([(4, 1.0)])).total(0, 9) == nothing
+  expect joined([]).total(0, 9) == nothing
+  expect joined([(4, 1.0)]).total(0, 9) == nothing
 }
 
 test "single ticks count at nanoseconds since 1970" {
   now = 1_800_000_000_000_000_001
-  expect Curve(series([(now, 0.0), (now + 4, 4.0)])).total(now + 1, now + 2).amount == 1.5
+  expect joined([(now, 0.0), (now + 4, 4.0)]).total(now + 1, now + 2).amount == 1.5
 }
 
 test "the longest window has an exact length" {
   (from, to) = (-(1 << 62), (1 << 62) - 1)
-  total = Curve(series([(from, 1e250), (to, 1e250)])).total(from, to)
+  total = joined([(from, 1e250), (to, 1e250)]).total(from, to)
   expect total.covered == Int.max_value() and total.amount.is_finite()
-  expect Curve([]).total(from, to).uncovered == Int.max_value()
+  expect joined([]).total(from, to).uncovered == Int.max_value()
 }
 
 test "a backward window is refused" {
-  expect Curve([]).total(5, 4) fails BackwardWindow { from: 5, to: 4 }
+  expect joined([]).total(5, 4) fails BackwardWindow { from: 5, to: 4 }
 }
 
 test "bad readings are refused by their index" {
   rate = each(F64.nan(), F64.infinity(), -1e251)
-  expect Curve(series([(0, 1.0), (1, rate)])) fails :rate_out_of_range(1)
-  expect Curve(series([(0, 1.0), (5, 1.0), (4, 1.0)])) fails :out_of_order(2)
-  expect Curve(series([(0, 1.0), (0, 2.0)])) fails :repeated_tick(1)
+  expect joined([(0, 1.0), (1, rate)]) fails :rate_out_of_range(1)
+  expect joined([(0, 1.0), (5, 1.0), (4, 1.0)]) fails :out_of_order(2)
+  expect joined([(0, 1.0), (0, 2.0)]) fails :repeated_tick(1)
 }

@@ -1,0 +1,35 @@
+// Decides which neighboring readings may be joined.
+import ./readings { Reading, Tick }
+
+// Why some time is uncovered. If a gap is too long and also has a jump, the reason is the jump.
+pub type Reason = outside_readings | jump | too_long
+
+// The ticks at which the rate is known to jump.
+pub type Jumps { ticks: List<Tick> }
+
+pub fn Jumps.new(ticks: [Tick]) -> Jumps { Jumps { ticks: ticks.sorted() } }
+
+pub fn Jumps.has(self, tick: Tick) -> Bool { @first_from(tick) == tick }
+
+fn Jumps.has_between(self, low: Tick, high: Tick) -> Bool {
+  @first_from(low + 1) is some(jump) and jump < high
+}
+
+fn Jumps.first_from(self, tick: Int) -> Tick? {
+  @ticks.get(@ticks.partition_point(jump => jump < tick))
+}
+
+// Returns why the reading at an index can't be joined to the one before it, or none if it can.
+pub fn break_before(readings: [Reading], at: Int, jumps: Jumps, max_gap: Int) -> Reason? {
+  require 0 < at < readings.size
+
+  (from, to) = (readings[at - 1].tick, readings[at].tick)
+
+  // A reading at a jump's tick gives the rate after the jump, unless it's the first of a pair.
+  is_first_of_pair = at + 1 < readings.size and readings[at + 1].tick == to
+  if from == to or jumps.has_between(from, to) or (jumps.has(to) and not is_first_of_pair) {
+    return :jump
+  }
+
+  if to - from > max_gap { :too_long } else { none }
+}

@@ -15,3 +15,5 @@
 ## Other rules
 - If the time between two readings is too long and also has a jump, its gap's reason is `:jump`.
 - A jump outside the readings, or one that's marked twice, is accepted.
+- Between readings that aren't positive, a parabola that would rise above zero falls back to straight lines too.
+- A dip anywhere between a parabola's three readings rules it out for both of its stretches.

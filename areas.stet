@@ -4,6 +4,7 @@ pub module
 
 import ./breaks { Jumps }
 import ./readings as input
+import ./stretch as stretches
 import ./timeline { Span }
 
 pub type Tick = input.Tick
@@ -11,6 +12,7 @@ pub type Reading = input.Reading
 pub type BadReadings = input.BadReadings
 pub type Gap = timeline.Gap
 pub type Reason = breaks.Reason
+pub type Rule = stretches.Rule
 
 pub type MaxGap = Int where it >= 0
 
@@ -59,6 +61,13 @@ pub fn Curve.gaps(self, from: Tick, to: Tick) -> List<Gap> fails BackwardWindow 
   }
 
   gaps
+}
+
+// Returns the rule that was picked for the stretch that a tick is in, or none if it's uncovered.
+pub fn Curve.rule_at(self, tick: Tick) -> Rule? {
+  span = try @spans.get(@spans.partition_point(span => span.to() <= tick))
+  :covered(stretch) = span else return none
+  stretch.shape.rule()
 }
 
 // Returns the spans that overlap or touch a window.

@@ -1,10 +1,24 @@
 // Picks a rule for each stretch of a run, which is a series of readings with no break in it.
+import ./parabola { fit_sag }
 import ./readings { Reading }
-import ./stretch { Stretch }
+import ./stretch { Shape, Stretch }
 
 // Returns the stretch between each reading of a run and the next.
 pub fn fit_run(run: [Reading]) -> List<Stretch> {
   require run.size > 0
 
-  List.filled_by(run.size - 1, at => Stretch { start: run[at], end: run[at + 1] })
+  List.filled_by(run.size - 1, at => fit_stretch(run, at))
+}
+
+// Returns the stretch that starts at `run[at]`.
+pub fn fit_stretch(run: [Reading], at: Int) -> Stretch {
+  require 0 <= at < run.size - 1
+
+  Stretch { start: run[at], end: run[at + 1], shape: pick_shape(run, at) }
+}
+
+fn pick_shape(run: [Reading], at: Int) -> Shape {
+  require 0 <= at < run.size - 1
+
+  if fit_sag(run, at) is some(sag) { :parabola(sag) } else { :line }
 }

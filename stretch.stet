@@ -1,17 +1,59 @@
 // The rate between two neighboring readings, and the area under it.
 import ./readings { Reading, Tick }
 
-pub data Stretch { start: Reading, end: Reading } where start.tick < end.tick
+// How the rate gets from one reading to the next.
+pub type Shape =
+  | line
+  // This holds the sag. At the fraction u of the way, the rate is sag * u * (1 - u) below the line.
+  | parabola(F64)
+
+pub type Rule = trapezoid | parabola
+
+pub fn Shape.rule(self) -> Rule {
+  match self {
+    :line => :trapezoid
+    :parabola(_) => :parabola
+  }
+}
+
+pub data Stretch { start: Reading, end: Reading, shape: Shape } where start.tick < end.tick
 
 // Returns the area between two ticks of the stretch.
 pub fn Stretch.area(self, from: Tick, to: Tick) -> F64 {
   require @start.tick <= from <= to <= @end.tick
 
-  F64(to - from) * (@rate_at(from) + @rate_at(to)) / 2.0
+  ticks = F64(to - from)
+  area = match @shape {
+    :line => ticks * (@line_at(from) + @line_at(to)) / 2.0
+    :parabola(sag) => {
+      share = ticks / @width()
+      ticks * ((@rate_at(from) + @rate_at(to)) / 2.0 - sag * share * share / 6.0)
+    }
+  }
+
+  // Where a parabola just touches zero, rounding can leave a speck on the wrong side of it.
+  if area < 0.0 and @start.rate >= 0.0 and @end.rate >= 0.0 { return 0.0 }
+  if area > 0.0 and @start.rate <= 0.0 and @end.rate <= 0.0 { return 0.0 }
+  area
 }
 
 fn Stretch.rate_at(self, tick: Tick) -> F64 {
-  // Ticks are subtracted before they become floats, which can't hold a count of nanoseconds.
-  width = F64(@end.tick - @start.tick)
-  @start.rate * (F64(@end.tick - tick) / width) + @end.rate * (F64(tick - @start.tick) / width)
+  match @shape {
+    :line => @line_at(tick)
+    :parabola(sag) => {
+      @line_at(tick)
+        - sag * (F64(tick - @start.tick) / @width()) * (F64(@end.tick - tick) / @width())
+    }
+  }
 }
+
+// Working from the nearer reading gives each reading, and a steady rate, with no rounding.
+fn Stretch.line_at(self, tick: Tick) -> F64 {
+  (near, far) = if tick - @start.tick <= @end.tick - tick { (@start, @end) } else { (@end, @start) }
+  near.rate + (far.rate - near.rate) * F64((tick - near.tick).abs()) / @width()
+}
+
+fn Stretch.width(self) -> F64 { ticks_between(@start, @end) }
+
+// Ticks are subtracted before they become floats, which can't hold a count of nanoseconds.
+pub fn ticks_between(earlier: Reading, later: Reading) -> F64 { F64(later.tick - earlier.tick) }

@@ -49,6 +49,7 @@ test "coverage agrees with a count of single ticks" (sample: Sample, a: SampleTi
   var covered = 0
   for tick in from..to {
     expected = is_covered(sample, tick)
+    expect (curve.rule_at(tick) is not none) == expected
     if expected { covered += 1 }
     expect gaps.count(gap => gap.from <= tick < gap.to) == if expected { 0 } else { 1 }
   }

@@ -7,6 +7,11 @@ pub fn series(points: [(Int, F64)]) -> List<Reading> {
 // Returns a curve with no jumps, on which every gap is bridged.
 pub fn joined(points: [(Int, F64)]) -> Curve { Curve(series(points), max_gap: Int.max_value()) }
 
+// Returns a curve through a function's values at some ticks.
+pub fn sampled(ticks: [Int], rate: fn(F64) -> F64) -> Curve {
+  joined(ticks.map(tick => (tick, rate(F64(tick)))))
+}
+
 type Step = Int where 0 <= it <= 9
 type Level = Int where -9 <= it <= 40
 type Mark = Int where -2 <= it <= 60

@@ -1,0 +1,73 @@
+import areas { Curve, Reading }
+import ./helpers { Sample, joined, sampled, series }
+
+fn quadratic_area(t: Int) -> F64 { F64(t * t * t - 4 * t * t + 40 * t) }
+
+test "an unevenly sampled quadratic is exact in any window" {
+  curve = sampled([0, 3, 5, 11, 14, 20], t => 3.0 * t * t - 8.0 * t + 40.0)
+  (from, to) = (each(0..=7), each(7..=20))
+  expect curve.total(from, to).amount.is_near(quadratic_area(to) - quadratic_area(from), 1e-10)
+  expect curve.rule_at(from) == :parabola
+}
+
+test "a cubic is exact over a stretch with a neighbor on each side" {
+  curve = sampled([1, 3, 7, 16], t => 4.0 * t * t * t + 100.0)
+  expect curve.total(3, 7).amount.is_near(2401.0 - 81.0 + 400.0, 1e-10)
+}
+
+test "readings in a straight line get trapezoids" {
+  expect sampled([0, 2, 5, 6], t => 90.0 - t).rule_at(each(0..6)) == :trapezoid
+}
+
+test "a neighbor that's closer than a quarter of the stretch is ignored" {
+  expect sampled([0, 1, 5], t => t * t + 1.0).rule_at(2) == :parabola
+  expect sampled([0, 1, 6], t => t * t + 1.0).rule_at(2) == :trapezoid
+  expect sampled([0, 4, 5], t => t * t + 1.0).rule_at(2) == :parabola
+  expect sampled([0, 5, 6], t => t * t + 1.0).rule_at(2) == :trapezoid
+  expect sampled([0, 1, 6], t => t * t + 1.0).rule_at(0) == :parabola
+}
+
+test "an unmarked step isn't overshot" {
+  curve = joined([(0, 50.0), (10, 50.0), (20, 50.0), (30, 90.0), (40, 90.0), (50, 90.0)])
+  expect curve.rule_at(each(0..50)) == :trapezoid
+}
+
+test "a parabola that would dip below zero falls back to straight lines" {
+  sign = each(1.0, -1.0)
+  curve = joined([(0, sign * 12.0), (10, 0.0), (20, sign * 1.0)])
+  expect curve.rule_at(each(0, 10)) == :trapezoid
+  expect curve.total(0, 20).amount == sign * 65.0
+}
+
+test "a parabola may touch zero, but not pass it" {
+  expect sampled([0, 2, 4], t => (t - 1.0) * (t - 1.0)).rule_at(0) == :parabola
+  expect sampled([0, 2, 4], t => (t - 1.0) * (t - 1.0) - 0.001).rule_at(0) == :trapezoid
+}
+
+test "a parabola may cross zero where the readings do" {
+  curve = sampled([0, 3, 6], t => t * t - 4.0)
+  expect curve.total(0, 6).amount.is_near(48.0, 1e-12)
+}
+
+test "a parabola doesn't borrow a reading from across a jump or a gap" {
+  points = [(0, 1.0), (4, 17.0), (9, 82.0)]
+  expect Curve(series(points), max_gap: 5).rule_at(0) == :parabola
+  expect Curve(series(points), max_gap: 4).rule_at(0) == :trapezoid
+  expect Curve(series(points), max_gap: 5, jumps: [6]).rule_at(0) == :trapezoid
+}
+
+// A dip that was merely cut off at zero would make the ticks add up to more than the whole.
+test "nonnegative readings give no tick a negative amount" (sample: Sample) {
+  readings =
+    sample.readings().map(reading => Reading { ..reading, rate: max(reading.rate - 1.0, 0.0) })
+  curve = Curve(readings, max_gap: 9, jumps: sample.jumps())
+  amounts = List.filled_by(130, tick => curve.total(tick, tick + 1).amount)
+  expect amounts.all(amount => amount >= 0.0)
+  expect amounts.sum().is_near(curve.total(0, 130).amount, 1e-10)
+}
+
+test "negating the readings negates the total" (sample: Sample) {
+  negated = sample.readings().map(reading => Reading { ..reading, rate: -reading.rate })
+  amount = Curve(negated, sample.max_gap, sample.jumps()).total(1, 40).amount
+  expect amount == -sample.curve().total(1, 40).amount
+}

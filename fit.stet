@@ -1,4 +1,5 @@
 // Picks a rule for each stretch of a run, which is a series of readings with no break in it.
+import ./decay { fit_decay }
 import ./parabola { fit_sag }
 import ./readings { Reading }
 import ./stretch { Shape, Stretch }
@@ -20,5 +21,6 @@ pub fn fit_stretch(run: [Reading], at: Int) -> Stretch {
 fn pick_shape(run: [Reading], at: Int) -> Shape {
   require 0 <= at < run.size - 1
 
+  if fit_decay(run, at) is some(fall) { return :decay(fall) }
   if fit_sag(run, at) is some(sag) { :parabola(sag) } else { :line }
 }

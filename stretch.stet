@@ -6,13 +6,16 @@ pub type Shape =
   | line
   // This holds the sag. At the fraction u of the way, the rate is sag * u * (1 - u) below the line.
   | parabola(F64)
+  // This holds the fall. At the fraction u of the way, the rate has shrunk by exp(fall * u).
+  | decay(F64)
 
-pub type Rule = trapezoid | parabola
+pub type Rule = trapezoid | parabola | decay
 
 pub fn Shape.rule(self) -> Rule {
   match self {
     :line => :trapezoid
     :parabola(_) => :parabola
+    :decay(_) => :decay
   }
 }
 
@@ -29,6 +32,8 @@ pub fn Stretch.area(self, from: Tick, to: Tick) -> F64 {
       share = ticks / @width()
       ticks * ((@rate_at(from) + @rate_at(to)) / 2.0 - sag * share * share / 6.0)
     }
+    // Unlike the difference of two rates, expm1 stays accurate over a short or a gentle fall.
+    :decay(fall) => @rate_at(from) * @width() * (-(-fall * ticks / @width()).expm1() / fall)
   }
 
   // Where a parabola just touches zero, rounding can leave a speck on the wrong side of it.
@@ -40,6 +45,7 @@ pub fn Stretch.area(self, from: Tick, to: Tick) -> F64 {
 fn Stretch.rate_at(self, tick: Tick) -> F64 {
   match @shape {
     :line => @line_at(tick)
+    :decay(fall) => @start.rate * (-fall * F64(tick - @start.tick) / @width()).exp()
     :parabola(sag) => {
       @line_at(tick)
         - sag * (F64(tick - @start.tick) / @width()) * (F64(@end.tick - tick) / @width())

@@ -18,3 +18,4 @@
 - Between readings that aren't positive, a parabola that would rise above zero falls back to straight lines too.
 - A dip anywhere between a parabola's three readings rules it out for both of its stretches.
 - Negative readings that shrink toward zero can be a decay. Growth never is, and nor is a fall toward some other level.
+- A window that takes part of a stretch gets that share of the stretch's estimated error.

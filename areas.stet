@@ -16,8 +16,13 @@ pub type Rule = stretches.Rule
 
 pub type MaxGap = Int where it >= 0
 
-// What a window holds. Uncovered ticks add nothing to the amount.
-pub data Total { amount: F64, covered: Int, uncovered: Int }
+// What a window holds. Uncovered ticks add nothing to the amount, or to its error.
+pub data Total {
+  amount: F64 = 0.0,  // In the readings' unit of rate, times ticks.
+  error: F64 = 0.0,   // An estimate of how far off the amount may be, and not a bound.
+  covered: Int = 0,
+  uncovered: Int = 0,
+}
 
 // A window can't end before it starts.
 pub data BackwardWindow { from: Tick, to: Tick }
@@ -44,7 +49,7 @@ pub fn Curve.new(readings: [Reading], max_gap: MaxGap, jumps: [Tick] = []) -> Cu
 pub fn Curve.total(self, from: Tick, to: Tick) -> Total fails BackwardWindow {
   if to < from { fail BackwardWindow { from, to } }
 
-  var total = Total { amount: 0.0, covered: 0, uncovered: 0 }
+  var total = Total {}
   for span in @spans_in(from, to) { total.add(span, max(from, span.from()), min(to, span.to())) }
   total
 }
@@ -66,7 +71,7 @@ pub fn Curve.gaps(self, from: Tick, to: Tick) -> List<Gap> fails BackwardWindow 
 // Returns the rule that was picked for the stretch that a tick is in, or none if it's uncovered.
 pub fn Curve.rule_at(self, tick: Tick) -> Rule? {
   span = try @spans.get(@spans.partition_point(span => span.to() <= tick))
-  :covered(stretch) = span else return none
+  :covered(stretch, _) = span else return none
   stretch.shape.rule()
 }
 
@@ -81,8 +86,9 @@ fn Curve.spans_in(self, from: Tick, to: Tick) -> [Span] {
 // Adds the part of a span that lies between two of its ticks.
 fn Total.add(edit self, span: Span, from: Tick, to: Tick) {
   match span {
-    :covered(stretch) => {
+    :covered(stretch, error) => {
       @amount += stretch.area(from, to)
+      @error += error * (F64(to - from) / stretch.width())
       @covered += to - from
     }
     :uncovered(_) => @uncovered += to - from

@@ -4,13 +4,6 @@ import ./parabola { fit_sag }
 import ./readings { Reading }
 import ./stretch { Shape, Stretch }
 
-// Returns the stretch between each reading of a run and the next.
-pub fn fit_run(run: [Reading]) -> List<Stretch> {
-  require run.size > 0
-
-  List.filled_by(run.size - 1, at => fit_stretch(run, at))
-}
-
 // Returns the stretch that starts at `run[at]`.
 pub fn fit_stretch(run: [Reading], at: Int) -> Stretch {
   require 0 <= at < run.size - 1

@@ -59,7 +59,7 @@ fn Stretch.line_at(self, tick: Tick) -> F64 {
   near.rate + (far.rate - near.rate) * F64((tick - near.tick).abs()) / @width()
 }
 
-fn Stretch.width(self) -> F64 { ticks_between(@start, @end) }
+pub fn Stretch.width(self) -> F64 { ticks_between(@start, @end) }
 
 // Ticks are subtracted before they become floats, which can't hold a count of nanoseconds.
 pub fn ticks_between(earlier: Reading, later: Reading) -> F64 { F64(later.tick - earlier.tick) }

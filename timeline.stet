@@ -1,23 +1,25 @@
 // Divides all of time into spans, each of which is either covered by a stretch or uncovered.
 import ./breaks { Jumps, Reason, break_before }
-import ./fit { fit_run }
+import ./fit { fit_stretch }
 import ./readings { Reading, Tick, first_tick, last_tick }
 import ./stretch { Stretch }
+import ./thinning { estimate_error }
 
-pub type Span = covered(Stretch) | uncovered(Gap)
+// A covered span holds the estimated error of its whole stretch.
+pub type Span = covered(Stretch, F64) | uncovered(Gap)
 
 pub data Gap { from: Tick, to: Tick, reason: Reason } where from <= to
 
 pub fn Span.from(self) -> Tick {
   match self {
-    :covered(stretch) => stretch.start.tick
+    :covered(stretch, _) => stretch.start.tick
     :uncovered(gap) => gap.from
   }
 }
 
 pub fn Span.to(self) -> Tick {
   match self {
-    :covered(stretch) => stretch.end.tick
+    :covered(stretch, _) => stretch.end.tick
     :uncovered(gap) => gap.to
   }
 }
@@ -41,7 +43,10 @@ pub fn lay_out(readings: [Reading], jumps: Jumps, max_gap: Int) -> List<Span> {
 
 // The fitting is given one run at a time, so it can't reach across a break.
 fn add_run(edit spans: List<Span>, run: [Reading]) {
-  for stretch in fit_run(run) { spans.push(:covered(stretch)) }
+  for at in 0..run.size - 1 {
+    stretch = fit_stretch(run, at)
+    spans.push(:covered(stretch, estimate_error(run, at, stretch)))
+  }
 }
 
 fn uncovered(from: Tick, to: Tick, reason: Reason) -> Span { :uncovered(Gap { from, to, reason }) }

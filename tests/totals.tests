@@ -3,8 +3,8 @@ import ./helpers { joined }
 
 test "two readings make a trapezoid" {
   curve = joined([(10, 2.0), (14, 6.0)])
-  expect curve.total(10, 14) == Total { amount: 16.0, covered: 4, uncovered: 0 }
-  expect curve.total(11, 13) == Total { amount: 8.0, covered: 2, uncovered: 0 }
+  expect curve.total(10, 14) == Total { amount: 16.0, error: 8.0, covered: 4, uncovered: 0 }
+  expect curve.total(11, 13) == Total { amount: 8.0, error: 4.0, covered: 2, uncovered: 0 }
   expect curve.total(12, 12) == Total { amount: 0.0, covered: 0, uncovered: 0 }
 }
 

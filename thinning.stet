@@ -1,0 +1,62 @@
+// Estimates a stretch's error, by fitting it again to a thinner set of readings.
+import ./fit { fit_stretch }
+import ./readings { Reading }
+import ./stretch { Stretch, ticks_between }
+
+// Thinned readings are at least this many stretch widths apart. Dropping every other reading isn't
+// enough, since in a burst the next one says just what the dropped one did.
+const min_spacing = 1.5
+
+// Returns how far the area of the stretch that starts at `run[at]` moves when either of its
+// readings is dropped, along with about half of those nearby.
+pub fn estimate_error(run: [Reading], at: Int, stretch: Stretch) -> F64 {
+  require 0 <= at < run.size - 1
+
+  (from, to) = (stretch.start.tick, stretch.end.tick)
+  area = stretch.area(from, to)
+  width = ticks_between(stretch.start, stretch.end)
+  var worst: F64? = none
+  for kept in at..=at + 1 {
+    thinned = thin_around(run, kept, min_spacing * width)
+    next = thinned.find_where(reading => reading.tick > from) else continue
+    if next == 0 or thinned[next].tick < to { continue }
+    change = (fit_stretch(thinned, next - 1).area(from, to) - area).abs()
+    worst = max(worst else 0.0, change)
+  }
+
+  // If the run is too short to thin like that, the thinner set is one reading, held steady.
+  worst else max((stretch.start.rate * width - area).abs(), (stretch.end.rate * width - area).abs())
+}
+
+// Returns `run[kept]` and up to two readings on each side of it, which is all that a rule looks at.
+fn thin_around(run: [Reading], kept: Int, spacing: F64) -> List<Reading> {
+  require 0 <= kept < run.size
+
+  var thinned: List<Reading> = [run[kept]]
+  add_thinned(edit thinned, run, kept, -1, spacing)
+  thinned.reverse()
+  add_thinned(edit thinned, run, kept, 1, spacing)
+  thinned
+}
+
+// Walks away from `run[start]`, and adds two readings unless the run ends first.
+fn add_thinned(
+  edit thinned: List<Reading>,
+  run: [Reading],
+  start: Int,
+  direction: Int,
+  spacing: F64,
+) {
+  require 0 <= start < run.size, direction == 1 or direction == -1
+
+  var latest = start, added = 0
+  for distance in 2..run.size {
+    at = start + direction * distance
+    if added == 2 or not (0 <= at < run.size) { return }
+    if (at - latest).abs() >= 2 and ticks_between(run[latest], run[at]).abs() >= spacing {
+      thinned.push(run[at])
+      latest = at
+      added += 1
+    }
+  }
+}

@@ -3,7 +3,7 @@
 pub module
 
 import ./breaks { Jumps }
-import ./readings as input
+import ./readings as input { last_tick }
 import ./stretch as stretches
 import ./timeline { Span }
 
@@ -52,6 +52,28 @@ pub fn Curve.total(self, from: Tick, to: Tick) -> Total fails BackwardWindow {
   var total = Total {}
   for span in @spans_in(from, to) { total.add(span, max(from, span.from()), min(to, span.to())) }
   total
+}
+
+// Returns the total from `from` to each of the ticks, in one pass over the readings. It fails if a
+// tick is earlier than `from` or than the tick before it.
+pub fn Curve.running_totals(self, from: Tick, ticks: [Tick]) -> List<Total> fails BackwardWindow {
+  spans = @spans_in(from, last_tick)
+  var totals = List<Total>(), finished = Total {}, at = 0, previous = from
+  for tick in ticks {
+    if tick < previous { fail BackwardWindow { from: previous, to: tick } }
+    while spans[at].to() < tick {
+      finished.add(spans[at], max(from, spans[at].from()), spans[at].to())
+      at += 1
+    }
+
+    // The part of a span is never carried forward, so that this rounds just as `total` does.
+    var total = finished
+    total.add(spans[at], max(from, spans[at].from()), tick)
+    totals.push(total)
+    previous = tick
+  }
+
+  totals
 }
 
 // Returns the uncovered parts of a window in order, each with its reason.

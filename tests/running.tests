@@ -1,0 +1,29 @@
+import areas { BackwardWindow, Curve, Tick, Total }
+import ./helpers { Sample, SampleTick, series }
+
+test "a running total stands still through a gap" {
+  curve = Curve(series([(0, 1.0), (10, 1.0), (30, 2.0), (40, 2.0)]), max_gap: 10)
+  totals = curve.running_totals(5, [5, 10, 20, 35, 35, 50])
+  expect totals.map(total => total.amount) == [0.0, 5.0, 5.0, 15.0, 15.0, 25.0]
+  expect totals.last() == Total { amount: 25.0, covered: 15, uncovered: 30 }
+  expect curve.running_totals(5, []) == []
+}
+
+test "ticks that go backward are refused" {
+  curve = Curve([], max_gap: 10)
+  expect curve.running_totals(5, [4]) fails BackwardWindow { from: 5, to: 4 }
+  expect curve.running_totals(5, [8, 7]) fails BackwardWindow { from: 8, to: 7 }
+}
+
+test "each running total is exactly its window's" (sample: Sample, from: SampleTick, steps: [u8]) {
+  curve = sample.curve()
+  ticks = steps.sorted().map(step => Tick(from + Int(step)))
+  expect curve.running_totals(from, ticks) == ticks.map(tick => curve.total(from, tick))
+}
+
+test "two windows add up to the one that they make" (sample: Sample, cut: SampleTick) {
+  curve = sample.curve()
+  (left, right, whole) = (curve.total(-3, cut), curve.total(cut, 130), curve.total(-3, 130))
+  expect whole.amount.is_near(left.amount + right.amount, 1e-10)
+  expect whole.error.is_near(left.error + right.error, 1e-10)
+}

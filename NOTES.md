@@ -19,3 +19,4 @@
 - A dip anywhere between a parabola's three readings rules it out for both of its stretches.
 - Negative readings that shrink toward zero can be a decay. Growth never is, and nor is a fall toward some other level.
 - A window that takes part of a stretch gets that share of the stretch's estimated error.
+- An amount is reached only at a whole tick, so a total that passes it and comes back between two ticks hasn't reached it. An amount of zero is reached at once.

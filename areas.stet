@@ -4,6 +4,7 @@ pub module
 
 import ./breaks { Jumps }
 import ./readings as input { last_tick }
+import ./search { first_reaching, has_reached }
 import ./stretch as stretches
 import ./timeline { Span }
 
@@ -24,11 +25,22 @@ pub data Total {
   uncovered: Int = 0,
 }
 
+// When an amount was reached, and the total up to then. If that has uncovered ticks, the real
+// moment may have been another, since nothing was counted for them.
+pub data Arrival { tick: Tick, total: Total }
+
 // A window can't end before it starts.
 pub data BackwardWindow { from: Tick, to: Tick }
 
 pub BackwardWindow is Shown {
   fn text(self) -> Text { "the window from {@from} to {@to} ends before it starts" }
+}
+
+// The amount to reach was NaN.
+pub data NotANumber {}
+
+pub NotANumber is Shown {
+  fn text(self) -> Text { "the amount to reach isn't a number" }
 }
 
 // The rate at every tick that a set of readings covers.
@@ -74,6 +86,27 @@ pub fn Curve.running_totals(self, from: Tick, ticks: [Tick]) -> List<Total> fail
   }
 
   totals
+}
+
+// Returns the first tick at which the total since `from` has risen to `amount`, or has fallen to it
+// if it's negative. Returns none if the readings never get there.
+pub fn Curve.when_reached(self, from: Tick, amount: F64) -> Arrival? fails NotANumber {
+  if amount.is_nan() { fail NotANumber {} }
+
+  var total = Total {}
+  if has_reached(total.amount, amount) { return Arrival { tick: from, total } }
+  for span in @spans_in(from, last_tick) {
+    start = max(from, span.from())
+    if span is :covered(stretch, _)
+        and first_reaching(stretch, start, total.amount, amount) is some(tick) {
+      total.add(span, start, tick)
+      return Arrival { tick, total }
+    }
+
+    total.add(span, start, span.to())
+  }
+
+  none
 }
 
 // Returns the uncovered parts of a window in order, each with its reason.

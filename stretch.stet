@@ -42,7 +42,7 @@ pub fn Stretch.area(self, from: Tick, to: Tick) -> F64 {
   area
 }
 
-fn Stretch.rate_at(self, tick: Tick) -> F64 {
+pub fn Stretch.rate_at(self, tick: Tick) -> F64 {
   match @shape {
     :line => @line_at(tick)
     :decay(fall) => @start.rate * (-fall * F64(tick - @start.tick) / @width()).exp()

@@ -1,0 +1,61 @@
+import areas { Arrival, Curve, NotANumber, Reading, Total }
+import ./helpers { Sample, SampleTick, joined, sampled, series }
+
+test "an amount is reached at the first whole tick that has it" {
+  curve = joined([(0, 2.0), (49, 2.0)])
+  expect curve.when_reached(0, 10.0)?.tick == 5
+  expect curve.when_reached(0, 10.1)?.tick == 6
+  expect curve.when_reached(20, 10.0)?.tick == 25
+  expect curve.when_reached(0, 98.0)?.tick == 49
+  expect curve.when_reached(0, each(98.1, -1.0, F64.infinity())) is none
+}
+
+test "zero is reached at once, and NaN is refused" {
+  expect joined([]).when_reached(7, 0.0) == Arrival { tick: 7, total: Total {} }
+  expect joined([]).when_reached(7, F64.nan()) fails NotANumber {}
+}
+
+test "an arrival says how much time was uncovered on the way" {
+  curve = Curve(series([(0, 1.0), (10, 1.0), (30, 2.0), (40, 2.0)]), max_gap: 10)
+  expect curve.when_reached(0, 10.0)?.tick == 10
+  total = Total { amount: 12.0, covered: 11, uncovered: 20 }
+  expect curve.when_reached(0, 11.0) == Arrival { tick: 31, total }
+}
+
+test "half of a decay has gone after one half-life" {
+  curve = sampled([0, 5000, 9000], t => (-t / 1000.0).exp())
+  expect curve.when_reached(0, 500.0)?.tick == 694
+}
+
+test "a total that peaks inside a stretch is still caught" {
+  sign = each(1.0, -1.0)
+  curve = joined([(0, sign * 10.0), (20, sign * -10.0)])
+  expect curve.when_reached(0, sign * 32.0)?.tick == 4
+  expect curve.when_reached(0, sign * 50.0)?.tick == 10
+  expect curve.when_reached(0, sign * 50.1) is none
+}
+
+test "the longest stretch is searched" {
+  curve = joined([(-(1 << 62), 1.0), ((1 << 62) - 1, 1.0)])
+  expect curve.when_reached(-(1 << 62), 1e15)?.tick == -(1 << 62) + 1_000_000_000_000_000
+}
+
+// The target is a total that the curve has at some tick, which makes a tie, or is a little beyond
+// it.
+test "the search agrees with trying every tick" (sample: Sample, from: SampleTick, lower: Bool) {
+  shift = if lower { 1.5 } else { 0.0 }
+  readings = sample.readings().map(reading => Reading { ..reading, rate: reading.rate - shift })
+  curve = Curve(readings, max_gap: 8, jumps: sample.jumps())
+  start = from / 8
+  totals = List.filled_by(135, ticks => curve.total(start, start + ticks))
+  for target in totals.flat_map(total => [total.amount, total.amount * 1.01]) {
+    ticks = totals.find_where(total => if target < 0.0 {
+      total.amount <= target
+    } else {
+      total.amount >= target
+    })
+
+    expected = ticks.map(count => Arrival { tick: start + count, total: totals[count] })
+    expect curve.when_reached(start, target) == expected
+  }
+}

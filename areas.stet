@@ -52,6 +52,8 @@ pub type Curve { spans: List<Span> }
 // One reading at a jump's tick is the rate after the jump. Two are the rates before and after it.
 pub fn Curve.new(readings: [Reading], max_gap: MaxGap, jumps: [Tick] = []) -> Curve
     fails BadReadings {
+  claim succeeds == input.is_valid(readings, jumps)
+
   marked = Jumps(jumps)
   input.validate(readings, marked)
   Curve { spans: timeline.lay_out(readings, marked, max_gap) }

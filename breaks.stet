@@ -5,13 +5,24 @@ import ./readings { Reading, Tick }
 pub type Reason = outside_readings | jump | too_long
 
 // The ticks at which the rate is known to jump.
-pub type Jumps { ticks: List<Tick> }
+pub type Jumps { pub readonly ticks: List<Tick> }
+  claim @ticks.is_sorted()
 
-pub fn Jumps.new(ticks: [Tick]) -> Jumps { Jumps { ticks: ticks.sorted() } }
+pub fn Jumps.new(ticks: [Tick]) -> Jumps {
+  claim every tick: Tick { result.ticks.has(tick) == ticks.has(tick) }
 
-pub fn Jumps.has(self, tick: Tick) -> Bool { @first_from(tick) == tick }
+  Jumps { ticks: ticks.sorted() }
+}
+
+pub fn Jumps.has(self, tick: Tick) -> Bool {
+  claim result == @ticks.has(tick)
+
+  @first_from(tick) == tick
+}
 
 fn Jumps.has_between(self, low: Tick, high: Tick) -> Bool {
+  claim result == any jump in @ticks { low < jump < high }
+
   @first_from(low + 1) is some(jump) and jump < high
 }
 

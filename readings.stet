@@ -27,8 +27,29 @@ pub BadReadings is Shown {
   }
 }
 
+// Each reading has a rate in range, and is later than the one before or makes a pair with it at a
+// jump.
+pub spec fn is_valid(readings: [Reading], jumps: [Tick]) -> Bool {
+  every at in 0..readings.size { is_valid_at(readings, at, jumps) }
+}
+
+spec fn is_valid_at(readings: [Reading], at: Int, jumps: [Tick]) -> Bool {
+  require 0 <= at < readings.size
+
+  tick = readings[at].tick
+  -max_rate <= readings[at].rate <= max_rate
+    and (at < 1
+      or readings[at - 1].tick < tick
+      or (readings[at - 1].tick == tick and jumps.has(tick)))
+    and (at < 2 or readings[at - 2].tick < tick)
+}
+
 pub fn validate(readings: [Reading], jumps: Jumps) fails BadReadings {
+  claim succeeds == is_valid(readings, jumps.ticks)
+
   for at, reading in readings {
+    invariant every done in 0..at { is_valid_at(readings, done, jumps.ticks) }
+
     if not (reading.rate.abs() <= max_rate) { fail :rate_out_of_range(at) }
     if at == 0 { continue }
 

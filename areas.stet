@@ -6,7 +6,7 @@ import ./breaks { Jumps }
 import ./readings as input { last_tick }
 import ./search { first_reaching, has_reached }
 import ./stretch as stretches
-import ./timeline { Span }
+import ./timeline { Span, is_span_at, is_tiled }
 
 pub type Tick = input.Tick
 pub type Reading = input.Reading
@@ -23,6 +23,11 @@ pub data Total {
   error: F64 = 0.0,   // An estimate of how far off the amount may be, and not a bound.
   covered: Int = 0,
   uncovered: Int = 0,
+}
+
+// Every tick of a window is counted once, as either covered or uncovered.
+pub spec fn Total.accounts_for(self, from: Int, to: Int) -> Bool {
+  @covered >= 0 and @uncovered >= 0 and @covered + @uncovered == to - from
 }
 
 // When an amount was reached, and the total up to then. If that has uncovered ticks, the real
@@ -45,6 +50,7 @@ pub NotANumber is Shown {
 
 // The rate at every tick that a set of readings covers.
 pub type Curve { spans: List<Span> }
+  claim is_tiled(@spans)
 
 // Fits a curve to readings that are in order of time. Neighboring readings are joined if they're at
 // most `max_gap` ticks apart, and none of the `jumps`, which can be in any order, separates them.
@@ -53,6 +59,10 @@ pub type Curve { spans: List<Span> }
 pub fn Curve.new(readings: [Reading], max_gap: MaxGap, jumps: [Tick] = []) -> Curve
     fails BadReadings {
   claim succeeds == input.is_valid(readings, jumps)
+  claim if succeeds {
+    result.spans.size == readings.size + 1
+      and every at, span in result.spans { is_span_at(span, readings, at, jumps, max_gap) }
+  }
 
   marked = Jumps(jumps)
   input.validate(readings, marked)
@@ -61,10 +71,19 @@ pub fn Curve.new(readings: [Reading], max_gap: MaxGap, jumps: [Tick] = []) -> Cu
 
 // Returns the total for the window that starts at `from` and stops just before `to`.
 pub fn Curve.total(self, from: Tick, to: Tick) -> Total fails BackwardWindow {
+  claim fails == (to < from)
+  claim if succeeds { result.accounts_for(from, to) }
+
   if to < from { fail BackwardWindow { from, to } }
 
   var total = Total {}
-  for span in @spans_in(from, to) { total.add(span, max(from, span.from()), min(to, span.to())) }
+  spans = @spans_in(from, to)
+  for at, span in spans {
+    invariant total.accounts_for(from, if at == 0 { from } else { min(to, spans[at - 1].to()) })
+
+    total.add(span, max(from, span.from()), min(to, span.to()))
+  }
+
   total
 }
 
@@ -136,6 +155,11 @@ pub fn Curve.rule_at(self, tick: Tick) -> Rule? {
 fn Curve.spans_in(self, from: Tick, to: Tick) -> [Span] {
   require from <= to
 
+  claim result.size > 0 and result[0].from() <= from and to <= result[result.size - 1].to()
+  claim every at in 1..result.size { result[at - 1].to() == result[at].from() }
+  claim every span in result { from <= span.to() and span.from() <= to }
+
+  proof timeline.tiles_are_in_order(@spans)
   first = @spans.partition_point(span => span.to() < from)
   @spans[first..@spans.partition_point(span => span.from() <= to)]
 }

@@ -30,9 +30,21 @@ fn Jumps.first_from(self, tick: Int) -> Tick? {
   @ticks.get(@ticks.partition_point(jump => jump < tick))
 }
 
+// Says whether the time from the reading before an index to the one at it should be covered.
+pub spec fn may_join(readings: [Reading], at: Int, jumps: [Tick], max_gap: Int) -> Bool {
+  require 0 < at < readings.size
+
+  (from, to) = (readings[at - 1].tick, readings[at].tick)
+  ends_at_pair = at + 1 < readings.size and readings[at + 1].tick == to
+  0 < to - from <= max_gap
+    and every jump in jumps { jump <= from or jump > to or (jump == to and ends_at_pair) }
+}
+
 // Returns why the reading at an index can't be joined to the one before it, or none if it can.
 pub fn break_before(readings: [Reading], at: Int, jumps: Jumps, max_gap: Int) -> Reason? {
-  require 0 < at < readings.size
+  require 0 < at < readings.size, readings[at - 1].tick <= readings[at].tick
+
+  claim (result is none) == may_join(readings, at, jumps.ticks, max_gap)
 
   (from, to) = (readings[at - 1].tick, readings[at].tick)
 

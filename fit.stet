@@ -8,6 +8,8 @@ import ./stretch { Shape, Stretch }
 pub fn fit_stretch(run: [Reading], at: Int) -> Stretch {
   require 0 <= at < run.size - 1
 
+  claim identical(result.start, run[at]) and identical(result.end, run[at + 1])
+
   Stretch { start: run[at], end: run[at + 1], shape: pick_shape(run, at) }
 }
 

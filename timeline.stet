@@ -1,5 +1,5 @@
 // Divides all of time into spans, each of which is either covered by a stretch or uncovered.
-import ./breaks { Jumps, Reason, break_before }
+import ./breaks { Jumps, Reason, break_before, may_join }
 import ./fit { fit_stretch }
 import ./readings { Reading, Tick, first_tick, last_tick }
 import ./stretch { Stretch }
@@ -24,12 +24,56 @@ pub fn Span.to(self) -> Tick {
   }
 }
 
+// The spans follow one another from the first tick to the last, with no hole and no overlap.
+pub spec fn is_tiled(spans: [Span]) -> Bool {
+  spans.size > 0
+    and spans[0].from() == first_tick
+    and spans[spans.size - 1].to() == last_tick
+    and every at in 1..spans.size { spans[at - 1].to() == spans[at].from() }
+}
+
+pub proof fn tiles_are_in_order(spans: [Span]) {
+  require every at in 1..spans.size { spans[at - 1].to() == spans[at].from() }
+
+  claim every later in 0..spans.size {
+    every earlier in 0..later { spans[earlier].to() <= spans[later].from() }
+  }
+
+  if spans.size > 1 { tiles_are_in_order(spans[..spans.size - 1]) }
+}
+
+// The span at an index lies between the reading at that index and the one before. It's covered
+// exactly if they may be joined.
+pub spec fn is_span_at(
+  span: Span,
+  readings: [Reading],
+  at: Int,
+  jumps: [Tick],
+  max_gap: Int,
+) -> Bool {
+  require 0 <= at <= readings.size
+
+  span.from() == (if at == 0 { first_tick } else { readings[at - 1].tick })
+    and span.to() == (if at == readings.size { last_tick } else { readings[at].tick })
+    and (span is :covered(_, _))
+      == (0 < at < readings.size and may_join(readings, at, jumps, max_gap))
+}
+
 // Returns the span that ends at each reading, and then the one that follows the last.
 pub fn lay_out(readings: [Reading], jumps: Jumps, max_gap: Int) -> List<Span> {
+  proved require every at in 1..readings.size { readings[at - 1].tick <= readings[at].tick }
+
+  claim result.size == readings.size + 1 and is_tiled(result)
+  claim every at, span in result { is_span_at(span, readings, at, jumps.ticks, max_gap) }
+
   first = readings.first() else return [uncovered(first_tick, last_tick, :outside_readings)]
   var spans: List<Span> = [uncovered(first_tick, first.tick, :outside_readings)]
   var run_start = 0
   for at in 1..readings.size {
+    invariant 0 <= run_start < at and spans.size == run_start + 1
+    invariant every done, span in spans { is_span_at(span, readings, done, jumps.ticks, max_gap) }
+    invariant every joined in run_start + 1..at { may_join(readings, joined, jumps.ticks, max_gap) }
+
     reason = break_before(readings, at, jumps, max_gap) else continue
     add_run(edit spans, readings[run_start..at])
     spans.push(uncovered(readings[at - 1].tick, readings[at].tick, reason))
@@ -43,10 +87,25 @@ pub fn lay_out(readings: [Reading], jumps: Jumps, max_gap: Int) -> List<Span> {
 
 // The fitting is given one run at a time, so it can't reach across a break.
 fn add_run(edit spans: List<Span>, run: [Reading]) {
+  require run.size > 0
+
+  spec before = old spans.size
+  claim spans.size == before + run.size - 1 and identical(spans[..before], (old spans)[..])
+  claim every at in before..spans.size { joins(spans[at], run[at - before], run[at - before + 1]) }
+
   for at in 0..run.size - 1 {
+    invariant spans.size == before + at and identical(spans[..before], (old spans)[..])
+    invariant every done in before..spans.size {
+      joins(spans[done], run[done - before], run[done - before + 1])
+    }
+
     stretch = fit_stretch(run, at)
     spans.push(:covered(stretch, estimate_error(run, at, stretch)))
   }
+}
+
+spec fn joins(span: Span, start: Reading, end: Reading) -> Bool {
+  span is :covered(_, _) and span.from() == start.tick and span.to() == end.tick
 }
 
 fn uncovered(from: Tick, to: Tick, reason: Reason) -> Span { :uncovered(Gap { from, to, reason }) }

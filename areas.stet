@@ -2,11 +2,13 @@
 
 pub module
 
+must only panic explicitly
+
 import ./breaks { Jumps }
-import ./readings as input { last_tick }
+import ./readings as input { first_tick, last_tick }
 import ./search { first_reaching, has_reached }
 import ./stretch as stretches
-import ./timeline { Span, is_span_at, is_tiled }
+import ./timeline { Span, covered_ticks, is_span_at, is_tiled, uncovered_ticks }
 
 pub type Tick = input.Tick
 pub type Reading = input.Reading
@@ -73,6 +75,8 @@ pub fn Curve.new(readings: [Reading], max_gap: MaxGap, jumps: [Tick] = []) -> Cu
 pub fn Curve.total(self, from: Tick, to: Tick) -> Total fails BackwardWindow {
   claim fails == (to < from)
   claim if succeeds { result.accounts_for(from, to) }
+  claim if succeeds { result.uncovered == uncovered_ticks(@spans, from, to) }
+  claim if succeeds { result.covered == covered_ticks(@spans, from, to) }
 
   if to < from { fail BackwardWindow { from, to } }
 
@@ -80,6 +84,8 @@ pub fn Curve.total(self, from: Tick, to: Tick) -> Total fails BackwardWindow {
   spans = @spans_in(from, to)
   for at, span in spans {
     invariant total.accounts_for(from, if at == 0 { from } else { min(to, spans[at - 1].to()) })
+    invariant total.uncovered == uncovered_ticks(spans[..at], from, to)
+    invariant total.covered == covered_ticks(spans[..at], from, to)
 
     total.add(span, max(from, span.from()), min(to, span.to()))
   }
@@ -90,11 +96,33 @@ pub fn Curve.total(self, from: Tick, to: Tick) -> Total fails BackwardWindow {
 // Returns the total from `from` to each of the ticks, in one pass over the readings. It fails if a
 // tick is earlier than `from` or than the tick before it.
 pub fn Curve.running_totals(self, from: Tick, ticks: [Tick]) -> List<Total> fails BackwardWindow {
+  claim succeeds == every at, tick in ticks {
+    tick >= if at == 0 { from } else { ticks[at - 1] }
+  }
+
+  claim if succeeds {
+    result.size == ticks.size and every at, total in result { total.accounts_for(from, ticks[at]) }
+  }
+
   spans = @spans_in(from, last_tick)
   var totals = List<Total>(), finished = Total {}, at = 0, previous = from
-  for tick in ticks {
+  for done, tick in ticks {
+    invariant previous == if done == 0 { from } else { ticks[done - 1] }
+    invariant every earlier in 0..done {
+      ticks[earlier] >= if earlier == 0 { from } else { ticks[earlier - 1] }
+    }
+
+    invariant totals.size == done
+      and every earlier, total in totals { total.accounts_for(from, ticks[earlier]) }
+    invariant 0 <= at < spans.size and max(from, spans[at].from()) <= previous
+    invariant finished.accounts_for(from, max(from, spans[at].from()))
+
     if tick < previous { fail BackwardWindow { from: previous, to: tick } }
     while spans[at].to() < tick {
+      invariant 0 <= at < spans.size and max(from, spans[at].from()) <= tick
+      invariant finished.accounts_for(from, max(from, spans[at].from()))
+      decreases spans.size - at
+
       finished.add(spans[at], max(from, spans[at].from()), spans[at].to())
       at += 1
     }
@@ -112,11 +140,20 @@ pub fn Curve.running_totals(self, from: Tick, ticks: [Tick]) -> List<Total> fail
 // Returns the first tick at which the total since `from` has risen to `amount`, or has fallen to it
 // if it's negative. Returns none if the readings never get there.
 pub fn Curve.when_reached(self, from: Tick, amount: F64) -> Arrival? fails NotANumber {
+  claim fails == amount.is_nan()
+  claim if succeeds and result is some(arrival) {
+    arrival.total.accounts_for(from, arrival.tick)
+      and if amount < 0.0 { arrival.total.amount <= amount } else { arrival.total.amount >= amount }
+  }
+
   if amount.is_nan() { fail NotANumber {} }
 
   var total = Total {}
   if has_reached(total.amount, amount) { return Arrival { tick: from, total } }
-  for span in @spans_in(from, last_tick) {
+  spans = @spans_in(from, last_tick)
+  for at, span in spans {
+    invariant total.accounts_for(from, if at == 0 { from } else { spans[at - 1].to() })
+
     start = max(from, span.from())
     if span is :covered(stretch, _)
         and first_reaching(stretch, start, total.amount, amount) is some(tick) {
@@ -132,10 +169,18 @@ pub fn Curve.when_reached(self, from: Tick, amount: F64) -> Arrival? fails NotAN
 
 // Returns the uncovered parts of a window in order, each with its reason.
 pub fn Curve.gaps(self, from: Tick, to: Tick) -> List<Gap> fails BackwardWindow {
+  claim fails == (to < from)
+  claim if succeeds {
+    result.sum(gap => gap.to - gap.from) == uncovered_ticks(@spans, from, to)
+  }
+
   if to < from { fail BackwardWindow { from, to } }
 
   var gaps = List<Gap>()
-  for span in @spans_in(from, to) {
+  spans = @spans_in(from, to)
+  for at, span in spans {
+    invariant gaps.sum(gap => gap.to - gap.from) == uncovered_ticks(spans[..at], from, to)
+
     :uncovered(gap) = span else continue
     part = Gap { from: max(from, gap.from), to: min(to, gap.to), reason: gap.reason }
     if part.from < part.to { gaps.push(part) }
@@ -158,6 +203,8 @@ fn Curve.spans_in(self, from: Tick, to: Tick) -> [Span] {
   claim result.size > 0 and result[0].from() <= from and to <= result[result.size - 1].to()
   claim every at in 1..result.size { result[at - 1].to() == result[at].from() }
   claim every span in result { from <= span.to() and span.from() <= to }
+  claim covered_ticks(result, from, to) == covered_ticks(@spans, from, to)
+  claim uncovered_ticks(result, from, to) == uncovered_ticks(@spans, from, to)
 
   proof timeline.tiles_are_in_order(@spans)
   first = @spans.partition_point(span => span.to() < from)
@@ -166,6 +213,9 @@ fn Curve.spans_in(self, from: Tick, to: Tick) -> [Span] {
 
 // Adds the part of a span that lies between two of its ticks.
 fn Total.add(edit self, span: Span, from: Tick, to: Tick) {
+  require span.from() <= from <= to <= span.to()
+  proved require @covered >= 0 and @uncovered >= 0 and @covered + @uncovered <= from - first_tick
+
   match span {
     :covered(stretch, error) => {
       @amount += stretch.area(from, to)

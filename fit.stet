@@ -6,7 +6,7 @@ import ./stretch { Shape, Stretch }
 
 // Returns the stretch that starts at `run[at]`.
 pub fn fit_stretch(run: [Reading], at: Int) -> Stretch {
-  require 0 <= at < run.size - 1
+  require 0 <= at < run.size - 1, run[at].tick < run[at + 1].tick
 
   claim identical(result.start, run[at]) and identical(result.end, run[at + 1])
 

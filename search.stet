@@ -12,6 +12,10 @@ pub fn has_reached(total: F64, target: F64) -> Bool {
 pub fn first_reaching(stretch: Stretch, from: Tick, carried: F64, target: F64) -> Tick? {
   require stretch.start.tick <= from <= stretch.end.tick
 
+  claim if result is some(tick) {
+    from < tick <= stretch.end.tick and has_reached(carried + stretch.area(from, tick), target)
+  }
+
   // The total may pass the target and come back, but only by turning where the rate changes sign.
   // So it moves one way between these stops.
   (before_turn, after_turn) = ticks_around_turn(stretch)
@@ -46,6 +50,7 @@ inline fn bisect(from: Tick, to: Tick, is_past: fn(Tick) -> Bool) -> Tick {
 
   var low = from, high = to
   while high - low > 1 {
+    invariant from <= low < high <= to and (high == to or is_past(high))
     decreases high - low
 
     middle = low + (high - low) / 2

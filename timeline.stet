@@ -24,6 +24,18 @@ pub fn Span.to(self) -> Tick {
   }
 }
 
+pub spec fn covered_ticks(spans: [Span], from: Int, to: Int) -> Int {
+  spans.sum(span => if span is :covered(_, _) { overlap(span, from, to) } else { 0 })
+}
+
+pub spec fn uncovered_ticks(spans: [Span], from: Int, to: Int) -> Int {
+  spans.sum(span => if span is :uncovered(_) { overlap(span, from, to) } else { 0 })
+}
+
+spec fn overlap(span: Span, from: Int, to: Int) -> Int {
+  max(0, min(to, span.to()) - max(from, span.from()))
+}
+
 // The spans follow one another from the first tick to the last, with no hole and no overlap.
 pub spec fn is_tiled(spans: [Span]) -> Bool {
   spans.size > 0
@@ -88,6 +100,7 @@ pub fn lay_out(readings: [Reading], jumps: Jumps, max_gap: Int) -> List<Span> {
 // The fitting is given one run at a time, so it can't reach across a break.
 fn add_run(edit spans: List<Span>, run: [Reading]) {
   require run.size > 0
+  proved require every at in 1..run.size { run[at - 1].tick < run[at].tick }
 
   spec before = old spans.size
   claim spans.size == before + run.size - 1 and identical(spans[..before], (old spans)[..])
@@ -108,4 +121,8 @@ spec fn joins(span: Span, start: Reading, end: Reading) -> Bool {
   span is :covered(_, _) and span.from() == start.tick and span.to() == end.tick
 }
 
-fn uncovered(from: Tick, to: Tick, reason: Reason) -> Span { :uncovered(Gap { from, to, reason }) }
+fn uncovered(from: Tick, to: Tick, reason: Reason) -> Span {
+  require from <= to
+
+  :uncovered(Gap { from, to, reason })
+}

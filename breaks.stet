@@ -40,6 +40,13 @@ pub spec fn may_join(readings: [Reading], at: Int, jumps: [Tick], max_gap: Int) 
     and every jump in jumps { jump <= from or jump > to or (jump == to and ends_at_pair) }
 }
 
+// No marked jump and no overlong gap lies anywhere between the first reading and the last.
+pub spec fn is_unbroken(run: [Reading], jumps: [Tick], max_gap: Int) -> Bool {
+  run.size > 0
+    and (every at in 1..run.size { 0 < run[at].tick - run[at - 1].tick <= max_gap })
+    and every jump in jumps { not (run[0].tick < jump < run[run.size - 1].tick) }
+}
+
 // Returns why the reading at an index can't be joined to the one before it, or none if it can.
 pub fn break_before(readings: [Reading], at: Int, jumps: Jumps, max_gap: Int) -> Reason? {
   require 0 < at < readings.size, readings[at - 1].tick <= readings[at].tick

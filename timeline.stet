@@ -1,5 +1,5 @@
 // Divides all of time into spans, each of which is either covered by a stretch or uncovered.
-import ./breaks { Jumps, Reason, break_before, may_join }
+import ./breaks { Jumps, Reason, break_before, is_unbroken, may_join }
 import ./fit { fit_stretch }
 import ./readings { Reading, Tick, first_tick, last_tick }
 import ./stretch { Stretch }
@@ -75,6 +75,7 @@ pub spec fn is_span_at(
 pub fn lay_out(readings: [Reading], jumps: Jumps, max_gap: Int) -> List<Span> {
   proved require every at in 1..readings.size { readings[at - 1].tick <= readings[at].tick }
 
+  claim before add_run(_, run) { is_unbroken(run, jumps.ticks, max_gap) }
   claim result.size == readings.size + 1 and is_tiled(result)
   claim every at, span in result { is_span_at(span, readings, at, jumps.ticks, max_gap) }
 
@@ -85,6 +86,11 @@ pub fn lay_out(readings: [Reading], jumps: Jumps, max_gap: Int) -> List<Span> {
     invariant 0 <= run_start < at and spans.size == run_start + 1
     invariant every done, span in spans { is_span_at(span, readings, done, jumps.ticks, max_gap) }
     invariant every joined in run_start + 1..at { may_join(readings, joined, jumps.ticks, max_gap) }
+    invariant every jump in jumps.ticks {
+      jump <= readings[run_start].tick
+        or jump > readings[at - 1].tick
+        or (jump == readings[at - 1].tick and at < readings.size and readings[at].tick == jump)
+    }
 
     reason = break_before(readings, at, jumps, max_gap) else continue
     add_run(edit spans, readings[run_start..at])

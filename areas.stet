@@ -8,7 +8,7 @@ import ./breaks { Jumps }
 import ./readings as input { first_tick, last_tick }
 import ./search { first_reaching, has_reached }
 import ./stretch as stretches
-import ./timeline { Span, covered_ticks, is_span_at, is_tiled, uncovered_ticks }
+import ./timeline { Span, covered_ticks, is_nonnegative, is_span_at, is_tiled, uncovered_ticks }
 
 pub type Tick = input.Tick
 pub type Reading = input.Reading
@@ -77,6 +77,7 @@ pub fn Curve.total(self, from: Tick, to: Tick) -> Total fails BackwardWindow {
   claim if succeeds { result.accounts_for(from, to) }
   claim if succeeds { result.uncovered == uncovered_ticks(@spans, from, to) }
   claim if succeeds { result.covered == covered_ticks(@spans, from, to) }
+  claim if succeeds and is_nonnegative(@spans, from, to) { not (result.amount < 0.0) }
 
   if to < from { fail BackwardWindow { from, to } }
 
@@ -85,6 +86,7 @@ pub fn Curve.total(self, from: Tick, to: Tick) -> Total fails BackwardWindow {
   for at, span in spans {
     invariant total.accounts_for(from, if at == 0 { from } else { min(to, spans[at - 1].to()) })
     invariant total.uncovered == uncovered_ticks(spans[..at], from, to)
+    invariant if is_nonnegative(@spans, from, to) { not (total.amount < 0.0) }
     invariant total.covered == covered_ticks(spans[..at], from, to)
 
     total.add(span, max(from, span.from()), min(to, span.to()))
@@ -215,6 +217,8 @@ fn Curve.spans_in(self, from: Tick, to: Tick) -> [Span] {
 fn Total.add(edit self, span: Span, from: Tick, to: Tick) {
   require span.from() <= from <= to <= span.to()
   proved require @covered >= 0 and @uncovered >= 0 and @covered + @uncovered <= from - first_tick
+
+  claim if is_nonnegative([span], from, to) and not (old @amount < 0.0) { not (@amount < 0.0) }
 
   match span {
     :covered(stretch, error) => {

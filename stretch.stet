@@ -25,6 +25,8 @@ pub data Stretch { start: Reading, end: Reading, shape: Shape } where start.tick
 pub fn Stretch.area(self, from: Tick, to: Tick) -> F64 {
   require @start.tick <= from <= to <= @end.tick
 
+  claim if @start.rate >= 0.0 and @end.rate >= 0.0 { not (result < 0.0) }
+
   ticks = F64(to - from)
   area = match @shape {
     :line => ticks * (@line_at(from) + @line_at(to)) / 2.0

@@ -32,6 +32,15 @@ pub spec fn uncovered_ticks(spans: [Span], from: Int, to: Int) -> Int {
   spans.sum(span => if span is :uncovered(_) { overlap(span, from, to) } else { 0 })
 }
 
+// No stretch that overlaps or touches the window starts or ends at a negative reading.
+pub spec fn is_nonnegative(spans: [Span], from: Int, to: Int) -> Bool {
+  every span in spans {
+    if span is :covered(stretch, _) and from <= span.to() and span.from() <= to {
+      stretch.start.rate >= 0.0 and stretch.end.rate >= 0.0
+    }
+  }
+}
+
 spec fn overlap(span: Span, from: Int, to: Int) -> Int {
   max(0, min(to, span.to()) - max(from, span.from()))
 }
@@ -54,8 +63,8 @@ pub proof fn tiles_are_in_order(spans: [Span]) {
   if spans.size > 1 { tiles_are_in_order(spans[..spans.size - 1]) }
 }
 
-// The span at an index lies between the reading at that index and the one before. It's covered
-// exactly if they may be joined.
+// The span at an index lies between the reading at that index and the one before. It's covered, by
+// a stretch between those very readings, exactly if they may be joined.
 pub spec fn is_span_at(
   span: Span,
   readings: [Reading],
@@ -69,6 +78,7 @@ pub spec fn is_span_at(
     and span.to() == (if at == readings.size { last_tick } else { readings[at].tick })
     and (span is :covered(_, _))
       == (0 < at < readings.size and may_join(readings, at, jumps, max_gap))
+    and if span is :covered(_, _) { joins(span, readings[at - 1], readings[at]) } else { true }
 }
 
 // Returns the span that ends at each reading, and then the one that follows the last.
@@ -124,7 +134,7 @@ fn add_run(edit spans: List<Span>, run: [Reading]) {
 }
 
 spec fn joins(span: Span, start: Reading, end: Reading) -> Bool {
-  span is :covered(_, _) and span.from() == start.tick and span.to() == end.tick
+  span is :covered(stretch, _) and identical(stretch.start, start) and identical(stretch.end, end)
 }
 
 fn uncovered(from: Tick, to: Tick, reason: Reason) -> Span {

@@ -20,3 +20,4 @@
 - Negative readings that shrink toward zero can be a decay. Growth never is, and nor is a fall toward some other level.
 - A window that takes part of a stretch gets that share of the stretch's estimated error.
 - An amount is reached only at a whole tick, so a total that passes it and comes back between two ticks hasn't reached it. An amount of zero is reached at once.
+- Where one tick adds less than the last digit of the total, rounding decides which of those ticks is the first to reach an amount. An amount that's within rounding of a peak between a positive and a negative reading may be missed.

@@ -27,8 +27,20 @@ pub fn Stretch.area(self, from: Tick, to: Tick) -> F64 {
 
   claim if @start.rate >= 0.0 and @end.rate >= 0.0 { not (result < 0.0) }
 
+  area = @area_by_formula(from, to)
+  rest = if to == @end.tick { area } else { @area_by_formula(from, @end.tick) }
+
+  // Between readings of one sign, the true area lies between zero and that of the rest of the
+  // stretch. Where the rate is next to nothing, rounding can put it a speck outside. That would
+  // show as a negative amount, or as one that a search of the stretch can't find.
+  if @start.rate >= 0.0 and @end.rate >= 0.0 { return max(0.0, min(area, rest)) }
+  if @start.rate <= 0.0 and @end.rate <= 0.0 { return min(0.0, max(area, rest)) }
+  area
+}
+
+fn Stretch.area_by_formula(self, from: Tick, to: Tick) -> F64 {
   ticks = F64(to - from)
-  area = match @shape {
+  match @shape {
     :line => ticks * (@line_at(from) + @line_at(to)) / 2.0
     :parabola(sag) => {
       share = ticks / @width()
@@ -37,11 +49,6 @@ pub fn Stretch.area(self, from: Tick, to: Tick) -> F64 {
     // Unlike the difference of two rates, expm1 stays accurate over a short or a gentle fall.
     :decay(fall) => @rate_at(from) * @width() * (-(-fall * ticks / @width()).expm1() / fall)
   }
-
-  // Where a parabola just touches zero, rounding can leave a speck on the wrong side of it.
-  if area < 0.0 and @start.rate >= 0.0 and @end.rate >= 0.0 { return 0.0 }
-  if area > 0.0 and @start.rate <= 0.0 and @end.rate <= 0.0 { return 0.0 }
-  area
 }
 
 pub fn Stretch.rate_at(self, tick: Tick) -> F64 {

@@ -59,3 +59,10 @@ test "the search agrees with trying every tick" (sample: Sample, from: SampleTic
     expect curve.when_reached(start, target) == expected
   }
 }
+
+test "rounding doesn't hide an amount that's reached as the rate dies out" {
+  sign = each(1.0, -1.0)
+  curve = joined([(-526_431_369_193, sign * 0.9999999999999999), (0, 0.0)])
+  amount = curve.total(-522_875_537_527, -1).amount
+  expect curve.when_reached(-522_875_537_527, amount) is some(arrival) and arrival.tick <= -1
+}

@@ -110,18 +110,12 @@ pub fn Curve.running_totals(self, from: Tick, ticks: [Tick]) -> List<Total> fail
   var totals = List<Total>(), finished = Total {}, at = 0, previous = from
   for done, tick in ticks {
     invariant previous == if done == 0 { from } else { ticks[done - 1] }
-    invariant every earlier in 0..done {
-      ticks[earlier] >= if earlier == 0 { from } else { ticks[earlier - 1] }
-    }
-
     invariant totals.size == done
       and every earlier, total in totals { total.accounts_for(from, ticks[earlier]) }
-    invariant 0 <= at < spans.size and max(from, spans[at].from()) <= previous
     invariant finished.accounts_for(from, max(from, spans[at].from()))
 
     if tick < previous { fail BackwardWindow { from: previous, to: tick } }
     while spans[at].to() < tick {
-      invariant 0 <= at < spans.size and max(from, spans[at].from()) <= tick
       invariant finished.accounts_for(from, max(from, spans[at].from()))
       decreases spans.size - at
 

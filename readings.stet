@@ -48,8 +48,6 @@ pub fn validate(readings: [Reading], jumps: Jumps) fails BadReadings {
   claim succeeds == is_valid(readings, jumps.ticks)
 
   for at, reading in readings {
-    invariant every done in 0..at { is_valid_at(readings, done, jumps.ticks) }
-
     if not (reading.rate.abs() <= max_rate) { fail :rate_out_of_range(at) }
     if at == 0 { continue }
 

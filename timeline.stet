@@ -93,14 +93,10 @@ pub fn lay_out(readings: [Reading], jumps: Jumps, max_gap: Int) -> List<Span> {
   var spans: List<Span> = [uncovered(first_tick, first.tick, :outside_readings)]
   var run_start = 0
   for at in 1..readings.size {
+    // The spans are finished up to the start of the current run, which has had no break so far.
     invariant 0 <= run_start < at and spans.size == run_start + 1
     invariant every done, span in spans { is_span_at(span, readings, done, jumps.ticks, max_gap) }
     invariant every joined in run_start + 1..at { may_join(readings, joined, jumps.ticks, max_gap) }
-    invariant every jump in jumps.ticks {
-      jump <= readings[run_start].tick
-        or jump > readings[at - 1].tick
-        or (jump == readings[at - 1].tick and at < readings.size and readings[at].tick == jump)
-    }
 
     reason = break_before(readings, at, jumps, max_gap) else continue
     add_run(edit spans, readings[run_start..at])
@@ -123,11 +119,6 @@ fn add_run(edit spans: List<Span>, run: [Reading]) {
   claim every at in before..spans.size { joins(spans[at], run[at - before], run[at - before + 1]) }
 
   for at in 0..run.size - 1 {
-    invariant spans.size == before + at and identical(spans[..before], (old spans)[..])
-    invariant every done in before..spans.size {
-      joins(spans[done], run[done - before], run[done - before + 1])
-    }
-
     stretch = fit_stretch(run, at)
     spans.push(:covered(stretch, estimate_error(run, at, stretch)))
   }

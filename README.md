@@ -36,7 +36,7 @@ demo/main.stet is a longer program, with a jump, a decay and a running total.
 | `when_reached(from, amount)` | The first whole tick at which the total has risen to the amount, or fallen to a negative one, and the total then. It's none if that never happens. |
 | `rule_at(tick)` | `:trapezoid`, `:parabola` or `:decay`, or none if the tick is uncovered. |
 
-- **Units.** A tick is a whole number from -2^62 to 2^62 - 1, in any unit, so nanoseconds since 1970 fit. An amount is a rate times ticks: with kilowatts and seconds, divide by 3600 for kilowatt-hours.
+- **Units.** A tick is a whole number from -2^62 to 2^62 - 1, in any unit, so nanoseconds since 1970 fit. Passing one outside that range, or a negative `max_gap`, panics, so check outside input with `Tick.of` and `MaxGap.of`. An amount is a rate times ticks: with kilowatts and seconds, divide by 3600 for kilowatt-hours.
 - **Windows** include `from` and stop just before `to`. One that ends before it starts is refused. Uncovered time adds nothing to an amount or to its error, so look at `uncovered` before you trust a total or a moment.
 - **Jumps.** The time between the readings on either side of a jump is uncovered. One reading at the jump's own tick is the rate after it. To lose no time, give two there: the rate before, and then the rate after.
 - **Readings** are refused, with the index of the bad one, if they're out of order, if a tick repeats other than as such a pair, or if a rate isn't a number between -1e250 and 1e250.
@@ -55,7 +55,7 @@ A query takes time in proportion to the readings in its window, plus a binary se
 ## What's proved
 - Covered and uncovered ticks add up exactly to the window's length, in every total, running total and arrival. The lengths of a window's gaps add up to its uncovered ticks.
 - The time between two readings is covered exactly if no jump separates them and they're at most `max_gap` apart, and `total` counts just those ticks as covered.
-- The rules and the error estimate are only given readings that have no jump and no overlong gap among them.
+- Each run of readings that's handed over for fitting has no jump and no overlong gap in it. That readings beyond one leave a total unchanged is only tested.
 - Readings are refused exactly in the cases above, and a window exactly if it's backward.
 - Nonnegative readings never give `total` a negative amount. This holds because each area is checked on every call, and held at zero if rounding took it below.
 - Each parabola is checked for a dip as it's fitted. One that passes is nowhere below zero, apart from rounding. That last part is proved for the parabola's formula, with rates up to 1e20.
@@ -67,4 +67,4 @@ A query takes time in proportion to the readings in its window, plus a binary se
 - The error estimate, and that every answer is finite.
 - That a running total, or the total in an arrival, is exactly what `total` gives for that window.
 - That the moment is the first one, and that it's found whenever there is one. NOTES.md says where rounding limits this.
-- The positions and reasons of the gaps, and `rule_at`.
+- The positions and reasons of the gaps, the index in a refusal, and `rule_at`.

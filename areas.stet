@@ -8,7 +8,9 @@ import ./breaks { Jumps }
 import ./readings as input { first_tick, last_tick }
 import ./search { first_reaching, has_reached }
 import ./stretch as stretches
-import ./timeline { Span, covered_ticks, is_nonnegative, is_span_at, is_tiled, uncovered_ticks }
+import ./timeline {
+  Span, covered_ticks, gaps_within, is_nonnegative, is_span_at, is_tiled, uncovered_ticks,
+}
 
 pub type Tick = input.Tick
 pub type Reading = input.Reading
@@ -166,6 +168,7 @@ pub fn Curve.when_reached(self, from: Tick, amount: F64) -> Arrival? fails NotAN
 // Returns the uncovered parts of a window in order, each with its reason.
 pub fn Curve.gaps(self, from: Tick, to: Tick) -> List<Gap> fails BackwardWindow {
   claim fails == (to < from)
+  claim if succeeds { result == gaps_within(@spans, from, to) }
   claim if succeeds {
     result.sum(gap => gap.to - gap.from) == uncovered_ticks(@spans, from, to)
   }
@@ -175,6 +178,7 @@ pub fn Curve.gaps(self, from: Tick, to: Tick) -> List<Gap> fails BackwardWindow 
   var gaps = List<Gap>()
   spans = @spans_in(from, to)
   for at, span in spans {
+    invariant gaps == gaps_within(spans[..at], from, to)
     invariant gaps.sum(gap => gap.to - gap.from) == uncovered_ticks(spans[..at], from, to)
 
     :uncovered(gap) = span else continue
@@ -187,6 +191,13 @@ pub fn Curve.gaps(self, from: Tick, to: Tick) -> List<Gap> fails BackwardWindow 
 
 // Returns the rule that was picked for the stretch that a tick is in, or none if it's uncovered.
 pub fn Curve.rule_at(self, tick: Tick) -> Rule? {
+  claim every span in @spans {
+    if span.from() <= tick < span.to() {
+      result == if span is :covered(stretch, _) { stretch.shape.rule() } else { none }
+    }
+  }
+
+  proof timeline.tiles_are_in_order(@spans)
   span = try @spans.get(@spans.partition_point(span => span.to() <= tick))
   :covered(stretch, _) = span else return none
   stretch.shape.rule()
@@ -201,10 +212,13 @@ fn Curve.spans_in(self, from: Tick, to: Tick) -> [Span] {
   claim every span in result { from <= span.to() and span.from() <= to }
   claim covered_ticks(result, from, to) == covered_ticks(@spans, from, to)
   claim uncovered_ticks(result, from, to) == uncovered_ticks(@spans, from, to)
+  claim gaps_within(result, from, to) == gaps_within(@spans, from, to)
 
   proof timeline.tiles_are_in_order(@spans)
   first = @spans.partition_point(span => span.to() < from)
-  @spans[first..@spans.partition_point(span => span.from() <= to)]
+  end = @spans.partition_point(span => span.from() <= to)
+  proof timeline.other_spans_add_no_gaps(@spans, first, end, from, to)
+  @spans[first..end]
 }
 
 // Adds the part of a span that lies between two of its ticks.

@@ -40,6 +40,16 @@ pub spec fn may_join(readings: [Reading], at: Int, jumps: [Tick], max_gap: Int) 
     and every jump in jumps { jump <= from or jump > to or (jump == to and ends_at_pair) }
 }
 
+// Says why the time that ends at the reading at an index is uncovered, given that it is. The index
+// after the last stands for the time that follows the readings.
+pub spec fn reason_at(readings: [Reading], at: Int, jumps: [Tick]) -> Reason {
+  if at <= 0 or at >= readings.size { return :outside_readings }
+
+  // A gap is only too long if a higher limit would have bridged it.
+  length = readings[at].tick - readings[at - 1].tick
+  if may_join(readings, at, jumps, length) { :too_long } else { :jump }
+}
+
 // No marked jump and no overlong gap lies anywhere between the first reading and the last.
 pub spec fn is_unbroken(run: [Reading], jumps: [Tick], max_gap: Int) -> Bool {
   run.size > 0
@@ -52,6 +62,7 @@ pub fn break_before(readings: [Reading], at: Int, jumps: Jumps, max_gap: Int) ->
   require 0 < at < readings.size, readings[at - 1].tick <= readings[at].tick
 
   claim (result is none) == may_join(readings, at, jumps.ticks, max_gap)
+  claim if result is some(reason) { reason == reason_at(readings, at, jumps.ticks) }
 
   (from, to) = (readings[at - 1].tick, readings[at].tick)
 

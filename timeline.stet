@@ -1,9 +1,11 @@
 // Divides all of time into spans, each of which is either covered by a stretch or uncovered.
-import ./breaks { Jumps, Reason, break_before, is_unbroken, may_join }
+import ./breaks { Jumps, Reason, break_before, is_unbroken, may_join, reason_at }
 import ./fit { fit_stretch }
 import ./readings { Reading, Tick, first_tick, last_tick }
 import ./stretch { Stretch }
 import ./thinning { estimate_error }
+
+part proofs/timeline
 
 // A covered span holds the estimated error of its whole stretch.
 pub type Span = covered(Stretch, F64) | uncovered(Gap)
@@ -32,6 +34,19 @@ pub spec fn uncovered_ticks(spans: [Span], from: Int, to: Int) -> Int {
   spans.sum(span => if span is :uncovered(_) { overlap(span, from, to) } else { 0 })
 }
 
+// Returns the parts of the uncovered spans that are inside a window, in order.
+pub spec fn gaps_within(spans: [Span], from: Tick, to: Tick) -> [Gap] {
+  spans.flat_map(span => gap_within(span, from, to))
+}
+
+spec fn gap_within(span: Span, from: Tick, to: Tick) -> [Gap] {
+  if span is :uncovered(gap) and overlap(span, from, to) > 0 {
+    [Gap { from: max(from, gap.from), to: min(to, gap.to), reason: gap.reason }]
+  } else {
+    []
+  }
+}
+
 // No stretch that overlaps or touches the window starts or ends at a negative reading.
 pub spec fn is_nonnegative(spans: [Span], from: Int, to: Int) -> Bool {
   every span in spans {
@@ -53,18 +68,8 @@ pub spec fn is_tiled(spans: [Span]) -> Bool {
     and every at in 1..spans.size { spans[at - 1].to() == spans[at].from() }
 }
 
-pub proof fn tiles_are_in_order(spans: [Span]) {
-  require every at in 1..spans.size { spans[at - 1].to() == spans[at].from() }
-
-  claim every later in 0..spans.size {
-    every earlier in 0..later { spans[earlier].to() <= spans[later].from() }
-  }
-
-  if spans.size > 1 { tiles_are_in_order(spans[..spans.size - 1]) }
-}
-
 // The span at an index lies between the reading at that index and the one before. It's covered, by
-// a stretch between those very readings, exactly if they may be joined.
+// a stretch between those very readings, exactly if they may be joined. Otherwise it says why not.
 pub spec fn is_span_at(
   span: Span,
   readings: [Reading],
@@ -78,7 +83,10 @@ pub spec fn is_span_at(
     and span.to() == (if at == readings.size { last_tick } else { readings[at].tick })
     and (span is :covered(_, _))
       == (0 < at < readings.size and may_join(readings, at, jumps, max_gap))
-    and if span is :covered(_, _) { joins(span, readings[at - 1], readings[at]) } else { true }
+    and match span {
+      :covered(_, _) => joins(span, readings[at - 1], readings[at])
+      :uncovered(gap) => gap.reason == reason_at(readings, at, jumps)
+    }
 }
 
 // Returns the span that ends at each reading, and then the one that follows the last.

@@ -1,4 +1,4 @@
-import areas { BackwardWindow, Curve, Gap, Reading, Total }
+import areas { BackwardWindow, Curve, Gap, Reading, Reason, Total }
 import ./helpers { Sample, SampleTick, series }
 
 test "a gap is bridged up to the limit and no further" {
@@ -27,19 +27,30 @@ test "a pair of readings at a jump covers both sides" {
   expect curve.gaps(0, 20) == []
 }
 
+test "a gap that's too long and also has a jump is put down to the jump" {
+  curve = Curve(series([(0, 1.0), (20, 5.0)]), max_gap: 10, jumps: [each(1, 19, 20)])
+  expect curve.gaps(0, 20) == [Gap { from: 0, to: 20, reason: :jump }]
+}
+
+test "a jump that doesn't separate two readings isn't the reason for their gap" {
+  too_long = [Gap { from: 0, to: 20, reason: :too_long }]
+  expect Curve(series([(0, 1.0), (20, 5.0)]), 10, jumps: [each(0, 21)]).gaps(0, 20) == too_long
+  expect Curve(series([(0, 1.0), (20, 1.0), (20, 5.0)]), 10, jumps: [20]).gaps(0, 20) == too_long
+}
+
 test "a third reading at a jump is refused" {
   expect Curve(series([(5, 1.0), (5, 2.0), (5, 3.0)]), 10, [5]) fails :repeated_tick(2)
 }
 
 // This is the model. It looks at one tick, and at all of the readings and jumps.
-fn is_covered(sample: Sample, tick: Int) -> Bool {
+fn why_uncovered(sample: Sample, tick: Int) -> Reason? {
   readings = sample.readings()
-  before = readings.last_where(reading => reading.tick <= tick) else return false
-  after = readings.first_where(reading => reading.tick > tick) else return false
+  before = readings.last_where(reading => reading.tick <= tick) else return :outside_readings
+  after = readings.first_where(reading => reading.tick > tick) else return :outside_readings
   is_pair = readings.count(reading => reading.tick == after.tick) == 2
   last_barred = if is_pair { after.tick - 1 } else { after.tick }
-  after.tick - before.tick <= sample.max_gap
-    and not sample.jumps().any(jump => before.tick < jump <= last_barred)
+  if sample.jumps().any(jump => before.tick < jump <= last_barred) { return :jump }
+  if after.tick - before.tick > sample.max_gap { :too_long } else { none }
 }
 
 test "coverage agrees with a count of single ticks" (sample: Sample, a: SampleTick, b: SampleTick) {
@@ -48,10 +59,11 @@ test "coverage agrees with a count of single ticks" (sample: Sample, a: SampleTi
   gaps = curve.gaps(from, to)
   var covered = 0
   for tick in from..to {
-    expected = is_covered(sample, tick)
-    expect (curve.rule_at(tick) is not none) == expected
-    if expected { covered += 1 }
-    expect gaps.count(gap => gap.from <= tick < gap.to) == if expected { 0 } else { 1 }
+    reason = why_uncovered(sample, tick)
+    expect (curve.rule_at(tick) is not none) == (reason is none)
+    if reason is none { covered += 1 }
+    expect gaps.count(gap => gap.from <= tick < gap.to) == if reason is none { 0 } else { 1 }
+    expect gaps.first_where(gap => gap.from <= tick < gap.to)?.reason == reason
   }
 
   total = curve.total(from, to)

@@ -22,6 +22,30 @@ test "a little noise doesn't hide a decay" {
   expect curve.rule_at(each(0, 10, 20, 30)) == :decay
 }
 
+test "a decay has to fit ten times better than a line" {
+  // Halfway from 100 to 25, a decay is at 50 and a line is at 62.5.
+  expect joined([(0, 100.0), (1, each(48.62, 51.13)), (2, 25.0)]).rule_at(0) == :decay
+  expect joined([(0, 100.0), (1, each(48.61, 51.14)), (2, 25.0)]).rule_at(0) == :parabola
+}
+
+// Returns the stretches that aren't decays, among ten readings that halve but for a stray one.
+fn spoiled_by(stray: Int) -> List<Int> {
+  curve = joined(List.filled_by(10, at => (at, if at == stray { 0.0 } else { 0.5.powi(at) })))
+  List.filled_by(9, at => at).filter(at => curve.rule_at(at) != :decay)
+}
+
+test "a decay is judged by the stretch and one reading on each side" {
+  expect spoiled_by(4) == [2, 3, 4, 5]
+  expect spoiled_by(5) == [3, 4, 5, 6]
+}
+
+test "at either end of a run, a decay is judged by the nearest four readings" {
+  expect spoiled_by(0) == [0, 1]
+  expect spoiled_by(3) == [0, 1, 2, 3, 4]
+  expect spoiled_by(6) == [4, 5, 6, 7, 8]
+  expect spoiled_by(9) == [7, 8]
+}
+
 test "the far tail of a decay keeps its precision" {
   curve = sampled(List.filled_by(41, at => at * 5), t => (-t).exp())
   exact = (-190.0).exp() - (-200.0).exp()

@@ -20,6 +20,14 @@ test "two readings are compared with one" {
   expect joined([(0, 1.0), (10, 3.0)]).total(0, 10).error == 10.0
 }
 
+test "the thinner readings are at least one and a half stretches apart" {
+  // A reading at 150 is kept, and agrees with the stretch. One at 149 gives way to the one at 400.
+  (third, error) = each((150, 0.0), (149, 500.0))
+  expect joined([(0, 10.0), (100, 10.0), (third, 10.0), (400, 50.0)]).total(0, 100).error == error
+  mirrored = joined([(-400, 50.0), (-third, 10.0), (-100, 10.0), (0, 10.0)])
+  expect mirrored.total(-100, 0).error == error
+}
+
 test "readings that a rule fits exactly have no error" {
   ticks = [0, 2, 5, 7, 10, 12, 15, 17, 20]
   expect sampled(ticks, t => 5.0 + t).total(0, 20).error < 1e-12

@@ -39,6 +39,21 @@ test "a parabola that would dip below zero falls back to straight lines" {
   expect curve.total(0, 20).amount == sign * 65.0
 }
 
+test "a dip in one stretch rules a parabola out for its other stretch too" {
+  // The parabola through 1, 0 and 12 dips only between the 1 and the 0.
+  sign = each(1.0, -1.0)
+  (first, last) = each((1.0, 12.0), (12.0, 1.0))
+  curve = joined([(0, sign * first), (1, 0.0), (2, sign * last)])
+  expect curve.rule_at(each(0, 1)) == :trapezoid
+}
+
+test "a sound parabola isn't blended with one that dips elsewhere" {
+  // The parabola through 0, 12 and 30 is above zero from the 0 on.
+  expect joined([(1, 0.0), (2, 12.0), (3, 30.0)]).rule_at(1) == :parabola
+  expect joined([(0, 1.0), (1, 0.0), (2, 12.0), (3, 30.0)]).rule_at(1) == :trapezoid
+  expect joined([(0, 30.0), (1, 12.0), (2, 0.0), (3, 1.0)]).rule_at(1) == :trapezoid
+}
+
 test "a parabola may touch zero, but not pass it" {
   expect sampled([0, 2, 4], t => (t - 1.0) * (t - 1.0)).rule_at(0) == :parabola
   expect sampled([0, 2, 4], t => (t - 1.0) * (t - 1.0) - 0.001).rule_at(0) == :trapezoid

@@ -28,7 +28,7 @@ pub fn estimate_error(run: [Reading], at: Int, stretch: Stretch) -> F64 {
   worst else max((stretch.start.rate * width - area).abs(), (stretch.end.rate * width - area).abs())
 }
 
-// Returns `run[kept]` and up to two readings on each side of it, which is all that a rule looks at.
+// Returns `run[kept]` and up to two readings on each side of it, which is enough for any rule.
 fn thin_around(run: [Reading], kept: Int, spacing: F64) -> List<Reading> {
   require 0 <= kept < run.size
 

@@ -9,8 +9,10 @@ import ./readings as input { first_tick, last_tick }
 import ./search { first_reaching, has_reached }
 import ./stretch as stretches
 import ./timeline {
-  Span, covered_ticks, gaps_within, is_nonnegative, is_span_at, is_tiled, uncovered_ticks,
+  Contents, Span, contents, gaps_within, is_nonnegative, is_span_at, is_tiled, uncovered_ticks,
 }
+
+part laws
 
 pub type Tick = input.Tick
 pub type Reading = input.Reading
@@ -32,6 +34,13 @@ pub data Total {
 // Every tick of a window is counted once, as either covered or uncovered.
 pub spec fn Total.accounts_for(self, from: Int, to: Int) -> Bool {
   @covered >= 0 and @uncovered >= 0 and @covered + @uncovered == to - from
+}
+
+// The total is made of just the parts of the spans that are inside the window. This fixes every bit
+// of it, so any two totals that meet it are the same.
+spec fn Total.is_total_of(self, spans: [Span], from: Tick, to: Tick) -> Bool {
+  held = Contents { amount: @amount, error: @error, covered: @covered, uncovered: @uncovered }
+  identical(held, contents(spans, from, to))
 }
 
 // When an amount was reached, and the total up to then. If that has uncovered ticks, the real
@@ -77,8 +86,7 @@ pub fn Curve.new(readings: [Reading], max_gap: MaxGap, jumps: [Tick] = []) -> Cu
 pub fn Curve.total(self, from: Tick, to: Tick) -> Total fails BackwardWindow {
   claim fails == (to < from)
   claim if succeeds { result.accounts_for(from, to) }
-  claim if succeeds { result.uncovered == uncovered_ticks(@spans, from, to) }
-  claim if succeeds { result.covered == covered_ticks(@spans, from, to) }
+  claim if succeeds { result.is_total_of(@spans, from, to) }
   claim if succeeds and is_nonnegative(@spans, from, to) { not (result.amount < 0.0) }
 
   if to < from { fail BackwardWindow { from, to } }
@@ -87,9 +95,8 @@ pub fn Curve.total(self, from: Tick, to: Tick) -> Total fails BackwardWindow {
   spans = @spans_in(from, to)
   for at, span in spans {
     invariant total.accounts_for(from, if at == 0 { from } else { min(to, spans[at - 1].to()) })
-    invariant total.uncovered == uncovered_ticks(spans[..at], from, to)
+    invariant total.is_total_of(spans[..at], from, to)
     invariant if is_nonnegative(@spans, from, to) { not (total.amount < 0.0) }
-    invariant total.covered == covered_ticks(spans[..at], from, to)
 
     total.add(span, max(from, span.from()), min(to, span.to()))
   }
@@ -108,17 +115,24 @@ pub fn Curve.running_totals(self, from: Tick, ticks: [Tick]) -> List<Total> fail
     result.size == ticks.size and every at, total in result { total.accounts_for(from, ticks[at]) }
   }
 
+  claim if succeeds {
+    every at, total in result { total.is_total_of(@spans, from, ticks[at]) }
+  }
+
   spans = @spans_in(from, last_tick)
   var totals = List<Total>(), finished = Total {}, at = 0, previous = from
   for done, tick in ticks {
     invariant previous == if done == 0 { from } else { ticks[done - 1] }
     invariant totals.size == done
       and every earlier, total in totals { total.accounts_for(from, ticks[earlier]) }
+    invariant every earlier, total in totals { total.is_total_of(@spans, from, ticks[earlier]) }
     invariant finished.accounts_for(from, max(from, spans[at].from()))
+    invariant finished.is_total_of(spans[..at], from, last_tick)
 
     if tick < previous { fail BackwardWindow { from: previous, to: tick } }
     while spans[at].to() < tick {
       invariant finished.accounts_for(from, max(from, spans[at].from()))
+      invariant finished.is_total_of(spans[..at], from, last_tick)
       decreases spans.size - at
 
       finished.add(spans[at], max(from, spans[at].from()), spans[at].to())
@@ -128,6 +142,7 @@ pub fn Curve.running_totals(self, from: Tick, ticks: [Tick]) -> List<Total> fail
     // The part of a span is never carried forward, so that this rounds just as `total` does.
     var total = finished
     total.add(spans[at], max(from, spans[at].from()), tick)
+    prove total.is_total_of(@spans, from, tick) by { timeline.stops_in(spans, at, from, tick) }
     totals.push(total)
     previous = tick
   }
@@ -210,14 +225,22 @@ fn Curve.spans_in(self, from: Tick, to: Tick) -> [Span] {
   claim result.size > 0 and result[0].from() <= from and to <= result[result.size - 1].to()
   claim every at in 1..result.size { result[at - 1].to() == result[at].from() }
   claim every span in result { from <= span.to() and span.from() <= to }
-  claim covered_ticks(result, from, to) == covered_ticks(@spans, from, to)
-  claim uncovered_ticks(result, from, to) == uncovered_ticks(@spans, from, to)
+  claim every stop in from..=to {
+    identical(contents(result, from, stop), contents(@spans, from, stop))
+  }
+
   claim gaps_within(result, from, to) == gaps_within(@spans, from, to)
 
   proof timeline.tiles_are_in_order(@spans)
   first = @spans.partition_point(span => span.to() < from)
   end = @spans.partition_point(span => span.from() <= to)
-  proof timeline.other_spans_add_no_gaps(@spans, first, end, from, to)
+  proof timeline.other_spans_add_nothing(@spans, first, end, from, to)
+  prove every stop in from..=to {
+    identical(contents(@spans[first..end], from, stop), contents(@spans, from, stop))
+  } by {
+    timeline.other_spans_add_nothing(@spans, first, end, from, stop)
+  }
+
   @spans[first..end]
 }
 
@@ -227,6 +250,9 @@ fn Total.add(edit self, span: Span, from: Tick, to: Tick) {
   proved require @covered >= 0 and @uncovered >= 0 and @covered + @uncovered <= from - first_tick
 
   claim if is_nonnegative([span], from, to) and not (old @amount < 0.0) { not (@amount < 0.0) }
+
+  // A stretch that only touches a window has no say in its total.
+  if from == to { return }
 
   match span {
     :covered(stretch, error) => {

@@ -34,6 +34,41 @@ pub spec fn uncovered_ticks(spans: [Span], from: Int, to: Int) -> Int {
   spans.sum(span => if span is :uncovered(_) { overlap(span, from, to) } else { 0 })
 }
 
+// All that a total says about a window.
+pub spec data Contents { amount: F64, error: F64, covered: Int, uncovered: Int }
+
+pub spec fn contents(spans: [Span], from: Tick, to: Tick) -> Contents {
+  Contents {
+    amount: amount_within(spans, from, to),
+    error: error_within(spans, from, to),
+    covered: covered_ticks(spans, from, to),
+    uncovered: uncovered_ticks(spans, from, to),
+  }
+}
+
+// Adds up the areas of the stretches' parts that are inside a window, from the earliest on. The
+// order matters, since each sum rounds.
+pub spec fn amount_within(spans: [Span], from: Tick, to: Tick) -> F64 {
+  last = spans.last() else return 0.0
+  before = amount_within(spans[..spans.size - 1], from, to)
+  if last is :covered(stretch, _) and overlap(last, from, to) > 0 {
+    before + stretch.area(max(from, last.from()), min(to, last.to()))
+  } else {
+    before
+  }
+}
+
+// Adds up the window's share of each stretch's error, in the same order.
+pub spec fn error_within(spans: [Span], from: Tick, to: Tick) -> F64 {
+  last = spans.last() else return 0.0
+  before = error_within(spans[..spans.size - 1], from, to)
+  if last is :covered(stretch, error) and overlap(last, from, to) > 0 {
+    before + error * (F64(overlap(last, from, to)) / stretch.width())
+  } else {
+    before
+  }
+}
+
 // Returns the parts of the uncovered spans that are inside a window, in order.
 pub spec fn gaps_within(spans: [Span], from: Tick, to: Tick) -> [Gap] {
   spans.flat_map(span => gap_within(span, from, to))

@@ -17,14 +17,37 @@ pub spec fn holds_window(spans: [Span], first: Int, end: Int, from: Int, to: Int
     and every at, span in spans { first <= at < end or overlap(span, from, to) == 0 }
 }
 
-pub proof fn other_spans_add_no_gaps(spans: [Span], first: Int, end: Int, from: Tick, to: Tick) {
+pub proof fn other_spans_add_nothing(spans: [Span], first: Int, end: Int, from: Tick, to: Tick) {
   require holds_window(spans, first, end, from, to)
 
   claim gaps_within(spans[first..end], from, to) == gaps_within(spans, from, to)
+  claim identical(contents(spans[first..end], from, to), contents(spans, from, to))
 
   if end < spans.size {
-    other_spans_add_no_gaps(spans[..spans.size - 1], first, end, from, to)
+    other_spans_add_nothing(spans[..spans.size - 1], first, end, from, to)
   } else if end > 0 {
-    other_spans_add_no_gaps(spans[..end - 1], min(first, end - 1), end - 1, from, to)
+    other_spans_add_nothing(spans[..end - 1], min(first, end - 1), end - 1, from, to)
   }
+}
+
+// Spans that have ended by `to` hold the same in a window that goes on for ever.
+pub proof fn ended_spans_are_whole(spans: [Span], from: Tick, to: Tick) {
+  require every span in spans { span.to() <= to }
+
+  claim identical(contents(spans, from, to), contents(spans, from, last_tick))
+
+  if spans.size > 0 { ended_spans_are_whole(spans[..spans.size - 1], from, to) }
+}
+
+// A window that stops in the span at an index has all of the earlier ones, and none of the later.
+pub proof fn stops_in(spans: [Span], at: Int, from: Tick, to: Tick) {
+  require every next in 1..spans.size { spans[next - 1].to() == spans[next].from() }
+  require 0 <= at < spans.size, spans[at].from() <= to <= spans[at].to()
+
+  claim identical(contents(spans[..at], from, to), contents(spans[..at], from, last_tick))
+  claim identical(contents(spans[..at + 1], from, to), contents(spans, from, to))
+
+  tiles_are_in_order(spans)
+  ended_spans_are_whole(spans[..at], from, to)
+  other_spans_add_nothing(spans, 0, at + 1, from, to)
 }

@@ -9,7 +9,8 @@ import ./readings as input { first_tick, last_tick }
 import ./search { first_reaching, has_reached }
 import ./stretch as stretches
 import ./timeline {
-  Contents, Span, contents, gaps_within, is_nonnegative, is_span_at, is_tiled, uncovered_ticks,
+  Contents, Span, contents, gaps_within, has_runs_apart, is_nonnegative, is_span_at, is_tiled,
+  uncovered_ticks,
 }
 
 part laws
@@ -75,6 +76,10 @@ pub fn Curve.new(readings: [Reading], max_gap: MaxGap, jumps: [Tick] = []) -> Cu
   claim if succeeds {
     result.spans.size == readings.size + 1
       and every at, span in result.spans { is_span_at(span, readings, at, jumps, max_gap) }
+  }
+
+  claim if succeeds {
+    has_runs_apart(result.spans, readings, readings.size, jumps, max_gap)
   }
 
   marked = Jumps(jumps)

@@ -40,6 +40,14 @@ pub spec fn may_join(readings: [Reading], at: Int, jumps: [Tick], max_gap: Int) 
     and every jump in jumps { jump <= from or jump > to or (jump == to and ends_at_pair) }
 }
 
+// The readings from `start` up to `end` are all joined, and no others are joined to them.
+pub spec fn is_run(readings: [Reading], start: Int, end: Int, jumps: [Tick], max_gap: Int) -> Bool {
+  0 <= start < end <= readings.size
+    and (start == 0 or not may_join(readings, start, jumps, max_gap))
+    and (every at in start + 1..end { may_join(readings, at, jumps, max_gap) })
+    and (end == readings.size or not may_join(readings, end, jumps, max_gap))
+}
+
 // Says why the time that ends at the reading at an index is uncovered, given that it is. The index
 // after the last stands for the time that follows the readings.
 pub spec fn reason_at(readings: [Reading], at: Int, jumps: [Tick]) -> Reason {

@@ -9,3 +9,35 @@ pub proof fn running_totals_are_window_totals(curve: Curve, from: Tick, ticks: [
     identical(totals[at], curve.total(from, ticks[at]))
   }
 }
+
+// Between two breaks, a total is exactly what the readings there would give if they were the only
+// ones. So nothing beyond a jump or an overlong gap can change its amount or its error.
+pub proof fn no_rule_crosses_a_break(
+  readings: [Reading],
+  max_gap: MaxGap,
+  jumps: [Tick],
+  start: Int,
+  end: Int,
+  from: Tick,
+  to: Tick,
+) {
+  require input.is_valid(readings, jumps), breaks.is_run(readings, start, end, jumps, max_gap)
+  require readings[start].tick <= from <= to <= readings[end - 1].tick
+
+  claim input.is_valid(readings[start..end], [])
+  claim if Curve(readings, max_gap, jumps) returns whole
+      and Curve(readings[start..end], max_gap) returns alone {
+    identical(whole.total(from, to), alone.total(from, to))
+  }
+
+  if Curve(readings, max_gap, jumps) returns whole
+      and Curve(readings[start..end], max_gap) returns alone {
+    run = readings[start..end]
+    prove breaks.is_run(run, 0, run.size, [], max_gap)
+    prove identical(whole.spans[start + 1..end], alone.spans[1..run.size])
+    timeline.tiles_are_in_order(whole.spans)
+    timeline.tiles_are_in_order(alone.spans)
+    timeline.other_spans_add_nothing(whole.spans, start + 1, end, from, to)
+    timeline.other_spans_add_nothing(alone.spans, 1, run.size, from, to)
+  }
+}

@@ -1,5 +1,5 @@
 // Divides all of time into spans, each of which is either covered by a stretch or uncovered.
-import ./breaks { Jumps, Reason, break_before, is_unbroken, may_join, reason_at }
+import ./breaks { Jumps, Reason, break_before, is_run, is_unbroken, may_join, reason_at }
 import ./fit { fit_stretch }
 import ./readings { Reading, Tick, first_tick, last_tick }
 import ./stretch { Stretch }
@@ -124,6 +124,29 @@ pub spec fn is_span_at(
     }
 }
 
+// The spans of each run that ends by the index `done` were fitted to that run's readings alone.
+pub spec fn has_runs_apart(
+  spans: [Span],
+  readings: [Reading],
+  done: Int,
+  jumps: [Tick],
+  max_gap: Int,
+) -> Bool {
+  done <= spans.size and every start in 0..done {
+    every end in start + 1..=done {
+      if is_run(readings, start, end, jumps, max_gap) {
+        is_fitted(spans[start + 1..end], readings[start..end])
+      }
+    }
+  }
+}
+
+spec fn is_fitted(spans: [Span], run: [Reading]) -> Bool {
+  spans.size == run.size - 1 and every at, span in spans {
+    run[at].tick < run[at + 1].tick and identical(span, fit_span(run, at))
+  }
+}
+
 // Returns the span that ends at each reading, and then the one that follows the last.
 pub fn lay_out(readings: [Reading], jumps: Jumps, max_gap: Int) -> List<Span> {
   proved require every at in 1..readings.size { readings[at - 1].tick <= readings[at].tick }
@@ -131,6 +154,7 @@ pub fn lay_out(readings: [Reading], jumps: Jumps, max_gap: Int) -> List<Span> {
   claim before add_run(_, run) { is_unbroken(run, jumps.ticks, max_gap) }
   claim result.size == readings.size + 1 and is_tiled(result)
   claim every at, span in result { is_span_at(span, readings, at, jumps.ticks, max_gap) }
+  claim has_runs_apart(result, readings, readings.size, jumps.ticks, max_gap)
 
   first = readings.first() else return [uncovered(first_tick, last_tick, :outside_readings)]
   var spans: List<Span> = [uncovered(first_tick, first.tick, :outside_readings)]
@@ -140,6 +164,8 @@ pub fn lay_out(readings: [Reading], jumps: Jumps, max_gap: Int) -> List<Span> {
     invariant 0 <= run_start < at and spans.size == run_start + 1
     invariant every done, span in spans { is_span_at(span, readings, done, jumps.ticks, max_gap) }
     invariant every joined in run_start + 1..at { may_join(readings, joined, jumps.ticks, max_gap) }
+    invariant run_start == 0 or not may_join(readings, run_start, jumps.ticks, max_gap)
+    invariant has_runs_apart(spans, readings, run_start, jumps.ticks, max_gap)
 
     reason = break_before(readings, at, jumps, max_gap) else continue
     add_run(edit spans, readings[run_start..at])
@@ -160,11 +186,16 @@ fn add_run(edit spans: List<Span>, run: [Reading]) {
   spec before = old spans.size
   claim spans.size == before + run.size - 1 and identical(spans[..before], (old spans)[..])
   claim every at in before..spans.size { joins(spans[at], run[at - before], run[at - before + 1]) }
+  claim is_fitted(spans[before..], run)
 
-  for at in 0..run.size - 1 {
-    stretch = fit_stretch(run, at)
-    spans.push(:covered(stretch, estimate_error(run, at, stretch)))
-  }
+  for at in 0..run.size - 1 { spans.push(fit_span(run, at)) }
+}
+
+fn fit_span(run: [Reading], at: Int) -> Span {
+  require 0 <= at < run.size - 1, run[at].tick < run[at + 1].tick
+
+  stretch = fit_stretch(run, at)
+  :covered(stretch, estimate_error(run, at, stretch))
 }
 
 spec fn joins(span: Span, start: Reading, end: Reading) -> Bool {

@@ -6,11 +6,11 @@ must only panic explicitly
 
 import ./breaks { Jumps }
 import ./readings as input { first_tick, last_tick }
-import ./search { first_reaching, has_reached }
+import ./search { first_reaching, has_reached, reaches }
 import ./stretch as stretches
 import ./timeline {
-  Contents, Span, contents, gaps_within, has_runs_apart, is_nonnegative, is_span_at, is_tiled,
-  uncovered_ticks,
+  Contents, Span, contents, gaps_within, has_runs_apart, is_near_turn, is_nonnegative, is_one_span,
+  is_span_at, is_tiled, uncovered_ticks,
 }
 
 part laws
@@ -161,18 +161,46 @@ pub fn Curve.when_reached(self, from: Tick, amount: F64) -> Arrival? fails NotAN
   claim fails == amount.is_nan()
   claim if succeeds and result is some(arrival) {
     arrival.total.accounts_for(from, arrival.tick)
-      and if amount < 0.0 { arrival.total.amount <= amount } else { arrival.total.amount >= amount }
+      and arrival.total.is_total_of(@spans, from, arrival.tick)
+      and reaches(arrival.total.amount, amount)
+  }
+
+  // It hadn't been reached a tick earlier.
+  claim if succeeds and result is some(arrival) and arrival.tick > from {
+    not @has_reached_at(from, arrival.tick - 1, amount)
+  }
+
+  // If it's reached at some tick, the moment is found, and not in a later stretch.
+  claim if succeeds {
+    every tick in from..=last_tick {
+      if @has_reached_at(from, tick, amount) and not is_near_turn(@spans, tick) {
+        result is some(arrival)
+          and (arrival.tick <= tick or is_one_span(@spans, tick, arrival.tick))
+      }
+    }
   }
 
   if amount.is_nan() { fail NotANumber {} }
 
   var total = Total {}
+  proof timeline.other_spans_add_nothing(@spans, 0, 0, from, from)
   if has_reached(total.amount, amount) { return Arrival { tick: from, total } }
   spans = @spans_in(from, last_tick)
   for at, span in spans {
     invariant total.accounts_for(from, if at == 0 { from } else { spans[at - 1].to() })
+    invariant total.is_total_of(spans[..at], from, last_tick) and not reaches(total.amount, amount)
+    invariant every tick in from..=if at == 0 { from } else { spans[at - 1].to() } {
+      is_near_turn(@spans, tick) or not @has_reached_at(from, tick, amount)
+    }
 
     start = max(from, span.from())
+    spec before = contents(spans[..at], from, last_tick)
+    prove every tick in start..=span.to() {
+      identical(contents(@spans, from, tick), timeline.with_part(before, span, start, tick))
+    } by {
+      timeline.stops_in(spans, at, from, tick)
+    }
+
     if span is :covered(stretch, _)
         and first_reaching(stretch, start, total.amount, amount) is some(tick) {
       total.add(span, start, tick)
@@ -183,6 +211,10 @@ pub fn Curve.when_reached(self, from: Tick, amount: F64) -> Arrival? fails NotAN
   }
 
   none
+}
+
+spec fn Curve.has_reached_at(self, from: Tick, tick: Tick, amount: F64) -> Bool {
+  reaches(contents(@spans, from, tick).amount, amount)
 }
 
 // Returns the uncovered parts of a window in order, each with its reason.

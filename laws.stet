@@ -10,6 +10,14 @@ pub proof fn running_totals_are_window_totals(curve: Curve, from: Tick, ticks: [
   }
 }
 
+// An arrival holds exactly the total up to its tick, and the total a tick earlier falls short.
+pub proof fn arrival_agrees_with_total(curve: Curve, from: Tick, amount: F64) {
+  claim if curve.when_reached(from, amount) returns some(arrival) {
+    identical(arrival.total, curve.total(from, arrival.tick))
+      and (arrival.tick == from or not reaches(curve.total(from, arrival.tick - 1).amount, amount))
+  }
+}
+
 // Between two breaks, a total is exactly what the readings there would give if they were the only
 // ones. So nothing beyond a jump or an overlong gap can change its amount or its error.
 pub proof fn no_rule_crosses_a_break(

@@ -21,6 +21,10 @@ pub fn Shape.rule(self) -> Rule {
 
 pub data Stretch { start: Reading, end: Reading, shape: Shape } where start.tick < end.tick
 
+pub spec fn Stretch.changes_sign(self) -> Bool {
+  not (@start.rate >= 0.0 and @end.rate >= 0.0) and not (@start.rate <= 0.0 and @end.rate <= 0.0)
+}
+
 // Returns the area between two ticks of the stretch.
 pub fn Stretch.area(self, from: Tick, to: Tick) -> F64 {
   require @start.tick <= from <= to <= @end.tick
@@ -36,6 +40,16 @@ pub fn Stretch.area(self, from: Tick, to: Tick) -> F64 {
   if @start.rate >= 0.0 and @end.rate >= 0.0 { return max(0.0, min(area, rest)) }
   if @start.rate <= 0.0 and @end.rate <= 0.0 { return min(0.0, max(area, rest)) }
   area
+}
+
+pub spec fn is_part_of(part: F64, whole: F64) -> Bool {
+  part.is_nan() or 0.0 <= part <= whole or whole <= part <= 0.0
+}
+
+pub proof fn Stretch.part_is_within_rest(self, from: Tick, to: Tick) {
+  require @start.tick <= from <= to <= @end.tick
+
+  claim @changes_sign() or is_part_of(@area(from, to), @area(from, @end.tick))
 }
 
 fn Stretch.area_by_formula(self, from: Tick, to: Tick) -> F64 {

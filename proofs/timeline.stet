@@ -39,13 +39,31 @@ pub proof fn ended_spans_are_whole(spans: [Span], from: Tick, to: Tick) {
   if spans.size > 0 { ended_spans_are_whole(spans[..spans.size - 1], from, to) }
 }
 
+// Returns the contents of a window that stops in a span, given those of the spans before it.
+pub spec fn with_part(before: Contents, span: Span, from: Tick, to: Tick) -> Contents {
+  require span.from() <= from <= to <= span.to()
+
+  if from == to { return before }
+  :covered(stretch, error) = span
+    else return Contents { ..before, uncovered: before.uncovered + to - from }
+  Contents {
+    amount: before.amount + stretch.area(from, to),
+    error: before.error + error * (F64(to - from) / stretch.width()),
+    covered: before.covered + to - from,
+    uncovered: before.uncovered,
+  }
+}
+
 // A window that stops in the span at an index has all of the earlier ones, and none of the later.
 pub proof fn stops_in(spans: [Span], at: Int, from: Tick, to: Tick) {
   require every next in 1..spans.size { spans[next - 1].to() == spans[next].from() }
   require 0 <= at < spans.size, spans[at].from() <= to <= spans[at].to()
+  require from <= to
 
-  claim identical(contents(spans[..at], from, to), contents(spans[..at], from, last_tick))
-  claim identical(contents(spans[..at + 1], from, to), contents(spans, from, to))
+  claim identical(
+    contents(spans, from, to),
+    with_part(contents(spans[..at], from, last_tick), spans[at], max(from, spans[at].from()), to),
+  )
 
   tiles_are_in_order(spans)
   ended_spans_are_whole(spans[..at], from, to)

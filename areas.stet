@@ -9,8 +9,8 @@ import ./readings as input { first_tick, last_tick }
 import ./search { first_reaching, has_reached, reaches }
 import ./stretch as stretches
 import ./timeline {
-  Contents, Span, contents, gaps_within, has_runs_apart, is_near_turn, is_nonnegative, is_one_span,
-  is_span_at, is_tiled, uncovered_ticks,
+  Contents, Span, contents, gaps_within, has_no_dip, has_runs_apart, is_near_turn, is_nonnegative,
+  is_one_span, is_span_at, is_tiled, uncovered_ticks,
 }
 
 part laws
@@ -65,6 +65,7 @@ pub NotANumber is Shown {
 // The rate at every tick that a set of readings covers.
 pub type Curve { spans: List<Span> }
   claim is_tiled(@spans)
+  claim has_no_dip(@spans)
 
 // Fits a curve to readings that are in order of time. Neighboring readings are joined if they're at
 // most `max_gap` ticks apart, and none of the `jumps`, which can be in any order, separates them.

@@ -1,6 +1,6 @@
 // Picks a rule for each stretch of a run, which is a series of readings with no break in it.
 import ./decay { fit_decay }
-import ./parabola { dips, fit_sag }
+import ./parabola { fit_sag }
 import ./readings { Reading }
 import ./stretch { Shape, Stretch }
 
@@ -9,7 +9,7 @@ pub fn fit_stretch(run: [Reading], at: Int) -> Stretch {
   require 0 <= at < run.size - 1, run[at].tick < run[at + 1].tick
 
   claim identical(result.start, run[at]) and identical(result.end, run[at + 1])
-  claim if result.shape is :parabola(sag) { not dips(result.start.rate, result.end.rate, sag) }
+  claim not result.has_dip()
 
   Stretch { start: run[at], end: run[at + 1], shape: pick_shape(run, at) }
 }

@@ -1,5 +1,8 @@
 // The rate between two neighboring readings, and the area under it.
+import ./parabola { dips }
 import ./readings { Reading, Tick }
+
+part proofs/stretch
 
 // How the rate gets from one reading to the next.
 pub type Shape =
@@ -20,6 +23,12 @@ pub fn Shape.rule(self) -> Rule {
 }
 
 pub data Stretch { start: Reading, end: Reading, shape: Shape } where start.tick < end.tick
+
+// It's a parabola that goes across zero between two readings on one side of it.
+pub spec fn Stretch.has_dip(self) -> Bool {
+  @shape is :parabola(sag)
+    and (dips(@start.rate, @end.rate, sag) or dips(-@start.rate, -@end.rate, -sag))
+}
 
 pub spec fn Stretch.changes_sign(self) -> Bool {
   not (@start.rate >= 0.0 and @end.rate >= 0.0) and not (@start.rate <= 0.0 and @end.rate <= 0.0)

@@ -115,6 +115,12 @@ pub spec fn is_tiled(spans: [Span]) -> Bool {
     and every at in 1..spans.size { spans[at - 1].to() == spans[at].from() }
 }
 
+pub spec fn has_no_dip(spans: [Span]) -> Bool {
+  every span in spans {
+    if span is :covered(stretch, _) { not stretch.has_dip() }
+  }
+}
+
 // The span at an index lies between the reading at that index and the one before. It's covered, by
 // a stretch between those very readings, exactly if they may be joined. Otherwise it says why not.
 pub spec fn is_span_at(
@@ -164,7 +170,7 @@ pub fn lay_out(readings: [Reading], jumps: Jumps, max_gap: Int) -> List<Span> {
   proved require every at in 1..readings.size { readings[at - 1].tick <= readings[at].tick }
 
   claim before add_run(_, run) { is_unbroken(run, jumps.ticks, max_gap) }
-  claim result.size == readings.size + 1 and is_tiled(result)
+  claim result.size == readings.size + 1 and is_tiled(result) and has_no_dip(result)
   claim every at, span in result { is_span_at(span, readings, at, jumps.ticks, max_gap) }
   claim has_runs_apart(result, readings, readings.size, jumps.ticks, max_gap)
 
@@ -173,7 +179,7 @@ pub fn lay_out(readings: [Reading], jumps: Jumps, max_gap: Int) -> List<Span> {
   var run_start = 0
   for at in 1..readings.size {
     // The spans are finished up to the start of the current run, which has had no break so far.
-    invariant 0 <= run_start < at and spans.size == run_start + 1
+    invariant 0 <= run_start < at and spans.size == run_start + 1 and has_no_dip(spans)
     invariant every done, span in spans { is_span_at(span, readings, done, jumps.ticks, max_gap) }
     invariant every joined in run_start + 1..at { may_join(readings, joined, jumps.ticks, max_gap) }
     invariant run_start == 0 or not may_join(readings, run_start, jumps.ticks, max_gap)
@@ -199,6 +205,7 @@ fn add_run(edit spans: List<Span>, run: [Reading]) {
   claim spans.size == before + run.size - 1 and identical(spans[..before], (old spans)[..])
   claim every at in before..spans.size { joins(spans[at], run[at - before], run[at - before + 1]) }
   claim is_fitted(spans[before..], run)
+  claim if has_no_dip(old spans) { has_no_dip(spans) }
 
   for at in 0..run.size - 1 { spans.push(fit_span(run, at)) }
 }

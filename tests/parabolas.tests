@@ -81,6 +81,29 @@ test "nonnegative readings give no tick a negative amount" (sample: Sample) {
   expect amounts.sum().is_near(curve.total(0, 130).amount, 1e-10)
 }
 
+// The floor in `area` hides a dip from the amounts, so this works out each parabola from its whole
+// area, and looks at its lowest point. The largest rates are beyond those that the proof covers.
+test "no parabola between nonnegative readings goes below zero" (sample: Sample) {
+  scale = each(1.0, 1e-200, 1e240)
+  readings =
+    sample.readings().map(reading => Reading { ..reading, rate: reading.rate.powi(4) * scale })
+  curve = Curve(readings, max_gap: 9, jumps: sample.jumps())
+  for at in 1..readings.size {
+    (from, to) = (readings[at - 1].tick, readings[at].tick)
+    if from == to or curve.rule_at(from) != :parabola { continue }
+
+    // At the fraction u of the way, the rate is start + slope * u + bend * u * u.
+    (start, end) = (readings[at - 1].rate / scale, readings[at].rate / scale)
+    mean = curve.total(from, to).amount / scale / F64(to - from)
+    bend = 3.0 * (start + end) - 6.0 * mean
+    slope = end - start - bend
+    expect mean > 0.0
+    if 0.0 < -slope < 2.0 * bend {
+      expect start - slope * slope / (4.0 * bend) >= -1e-11 * (start + end)
+    }
+  }
+}
+
 test "negating the readings negates the total" (sample: Sample) {
   negated = sample.readings().map(reading => Reading { ..reading, rate: -reading.rate })
   amount = Curve(negated, sample.max_gap, sample.jumps()).total(1, 40).amount

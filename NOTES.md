@@ -14,6 +14,7 @@
 
 ## Other rules
 - If the time between two readings is too long and also has a jump, its gap's reason is `:jump`.
+- If several readings are bad, the refusal names the first.
 - A jump outside the readings, or one that's marked twice, is accepted.
 - Between readings that aren't positive, a parabola that would rise above zero falls back to straight lines too.
 - A dip anywhere between a parabola's three readings rules it out for both of its stretches.

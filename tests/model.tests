@@ -195,3 +195,24 @@ test "each stretch has the model's rule, areas and error" (seed: u64) {
     }
   }
 }
+
+// This carries the model's verdict over to the largest and smallest rates, and to the farthest
+// ticks. Multiplying by these powers of two doesn't round, even under a square root.
+test "a change of units or of the clock's zero changes no rule and no total" (seed: u64) {
+  var rng = random.new(seed)
+  run = random_run(edit rng)
+  (scale, stretch_by) = each((2.0.powi(800), 1 << 50), (2.0.powi(-600), 1), (1.0, 1 << 30))
+  origin = each(-(1 << 62), 1_800_000_000_000_000_001)
+  moved = run.map(reading => Reading {
+    tick: origin + reading.tick * stretch_by,
+    rate: reading.rate * scale,
+  })
+
+  (curve, other) = (Curve(run, max_gap: 20), Curve(moved, max_gap: 20 * stretch_by))
+  for at in 1..run.size {
+    expect other.rule_at(moved[at - 1].tick) == curve.rule_at(run[at - 1].tick)
+    (total, scaled) = (curve.total(0, run[at].tick), other.total(origin, moved[at].tick))
+    expect scaled.amount == total.amount * scale * F64(stretch_by)
+    expect scaled.error == total.error * scale * F64(stretch_by)
+  }
+}

@@ -52,6 +52,16 @@ test "the far tail of a decay keeps its precision" {
   expect (curve.total(190, 200).amount / exact).is_near(1.0, 1e-12)
 }
 
+test "one tick of a long decay keeps its precision" {
+  curve = sampled([0, 1 << 50, 1 << 51], t => (-t / 1e15).exp())
+  expect curve.total(0, 1).amount.is_near(1.0, 1e-12)
+}
+
+test "each of a decay's readings has to shrink, however well the rest fit" {
+  expect joined([(0, 100.0), (1, 99.9), (500, 10.0), (1000, 1.0)]).rule_at(500) == :decay
+  expect joined([(0, 100.0), (1, 100.0), (500, 10.0), (1000, 1.0)]).rule_at(500) != :decay
+}
+
 test "other declines aren't taken for decays" {
   expect sampled([0, 1, 2, 3], t => 1000.0 - t).rule_at(1) == :trapezoid
   expect sampled([0, 1, 2], t => (3.0 - t) * (3.0 - t)).rule_at(1) == :parabola

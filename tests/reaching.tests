@@ -35,6 +35,18 @@ test "a total that peaks inside a stretch is still caught" {
   expect curve.when_reached(0, sign * 50.1) is none
 }
 
+// The proofs stop short of a stretch whose readings have opposite signs.
+test "the very peak is caught in a long stretch, at any scale" {
+  scale = each(1.0, -1.0) * each(1e-9, 1.0, 1e9)
+  ticks = [0, 2000, 4000].first_items(each(2, 3))
+  curve = sampled(ticks, t => scale * (1.0 - t / 700.3) * (1.0 + t / 9000.0))
+  amounts = List.filled_by(2001, tick => curve.total(0, tick).amount)
+  peak = amounts.find_max_by(amount => amount / scale) else panic("there are amounts")
+  expect 0 < peak < 2000
+  expect curve.when_reached(0, amounts[peak])?.tick == peak
+  expect curve.when_reached(0, amounts[peak] * 1.000001) is none
+}
+
 test "the longest stretch is searched" {
   curve = joined([(-(1 << 62), 1.0), ((1 << 62) - 1, 1.0)])
   expect curve.when_reached(-(1 << 62), 1e15)?.tick == -(1 << 62) + 1_000_000_000_000_000

@@ -25,6 +25,12 @@ test "single ticks count at nanoseconds since 1970" {
   expect joined([(now, 0.0), (now + 4, 4.0)]).total(now + 1, now + 2).amount == 1.5
 }
 
+test "the tick next to a zero reading keeps its precision" {
+  far = 1 << 60
+  expect joined([(-far, 1.0), (0, 0.0)]).total(-1, 0).amount == 0.5 / F64(far)
+  expect joined([(0, 0.0), (far, 1.0)]).total(0, 1).amount == 0.5 / F64(far)
+}
+
 test "the longest window has an exact length" {
   (from, to) = (-(1 << 62), (1 << 62) - 1)
   total = joined([(from, 1e250), (to, 1e250)]).total(from, to)

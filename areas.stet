@@ -250,7 +250,6 @@ pub fn Curve.rule_at(self, tick: Tick) -> Rule? {
     }
   }
 
-  proof timeline.tiles_are_in_order(@spans)
   span = try @spans.get(@spans.partition_point(span => span.to() <= tick))
   :covered(stretch, _) = span else return none
   stretch.shape.rule()

@@ -44,7 +44,6 @@ pub proof fn no_rule_crosses_a_break(
     prove breaks.is_run(run, 0, run.size, [], max_gap)
     prove identical(whole.spans[start + 1..end], alone.spans[1..run.size])
     timeline.tiles_are_in_order(whole.spans)
-    timeline.tiles_are_in_order(alone.spans)
     timeline.other_spans_add_nothing(whole.spans, start + 1, end, from, to)
     timeline.other_spans_add_nothing(alone.spans, 1, run.size, from, to)
   }

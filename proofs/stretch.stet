@@ -77,7 +77,6 @@ proof fn Stretch.follows_height(self, tick: Tick, sag: F64) {
   spec (done, left) = (F64(tick - @start.tick), F64(@end.tick - tick))
   shares_add_up(tick - @start.tick, @end.tick - tick, @end.tick - @start.tick)
   if sag >= 0.0 {
-    sag_is_limited(start, end, sag)
     from_start(start, end, sag, done, @width(), left / @width())
     from_end(start, end, sag, left, @width(), share)
   } else {
@@ -94,17 +93,6 @@ proof fn shares_add_up(first: Int, second: Int, width: Int) {
   claim 0.0 <= a <= whole and 0.0 <= b <= whole and 1.0 <= whole <= 1e19
   claim adds_up(a / whole, b / whole, both / whole)
   claim if first + second == width { adds_up(a / whole, b / whole, 1.0) }
-
-  prove 0.0 <= a <= both <= whole and 0.0 <= b <= both and 1.0 <= whole <= 1e19
-  prove (a + b - both).abs() <= 6e-16 * whole
-  quotients_add_up(a, b, both, whole)
-}
-
-proof fn quotients_add_up(a: F64, b: F64, both: F64, whole: F64) {
-  require 0.0 <= a <= whole, 0.0 <= b <= whole, 0.0 <= both <= whole, 1.0 <= whole <= 1e19
-  require (a + b - both).abs() <= 6e-16 * whole
-
-  claim adds_up(a / whole, b / whole, both / whole)
 }
 
 // `line_at` works from the nearer reading, so there's a lemma for each.
@@ -124,16 +112,12 @@ proof fn from_end(start: F64, end: F64, sag: F64, ticks: F64, width: F64, share:
 
   spec (step, rest) = ((start - end) * ticks / width, ticks / width)
   claim is_height(end + step - sag * share * rest, start, end, sag, share)
-
-  prove step.abs() <= slack(3.0, start, end)
 }
 
 proof fn line_stays_above_zero(near: F64, far: F64, ticks: F64, width: F64) {
   require are_modest(near, far), 0.0 <= ticks <= width, 1.0 <= width <= 1e19
 
   claim near + (far - near) * ticks / width >= -slack(1e-13, near, far)
-
-  prove is_share(ticks / width)
 }
 
 proof fn above_line(sag: F64, share: F64, rest: F64, rate: F64) {
@@ -146,8 +130,6 @@ proof fn sag_is_limited(start: F64, end: F64, sag: F64) {
   require are_modest(start, end), sag >= 0.0, not dips(start, end, sag)
 
   claim is_limited(start, end, sag)
-
-  prove start.sqrt() * end.sqrt() <= start + end + 1e-40
 }
 
 // By Simpson's rule, the mean rate is a weighted mean of three heights, and none is below zero.
@@ -170,9 +152,13 @@ proof fn sagging_mean(
   spec (a, c) = (height(start, end, sag, low), height(start, end, sag, high))
   spec b = height(start, end, sag, middle)
   sag_is_limited(start, end, sag)
+
+  // None of the three heights is below zero.
   height_is_in_range(start, end, sag, low)
   height_is_in_range(start, end, sag, middle)
   height_is_in_range(start, end, sag, high)
+
+  // The formula's term for the sag is the one that Simpson's rule gives.
   simpson(start, end, sag, low, high, share)
   weighted_mean(start + end + 1e-18, first, last, sag * share * share / 6.0, a, b, c)
 }
@@ -224,10 +210,6 @@ proof fn mean_keeps_order(a: F64, b: F64, c: F64, x: F64, y: F64, z: F64) {
   require -1e30 <= x <= a <= 1e30, -1e30 <= y <= b <= 1e30, -1e30 <= c <= z <= 1e30
 
   claim (a + b) / 2.0 - c >= (x + y) / 2.0 - z
-
-  prove a + b >= x + b >= x + y
-  prove (a + b) / 2.0 >= (x + y) / 2.0
-  prove (a + b) / 2.0 - c >= (x + y) / 2.0 - c
 }
 
 proof fn bulging_mean(start: F64, end: F64, sag: F64, share: F64, first: F64, last: F64) {

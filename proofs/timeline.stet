@@ -65,7 +65,6 @@ pub proof fn stops_in(spans: [Span], at: Int, from: Tick, to: Tick) {
     with_part(contents(spans[..at], from, last_tick), spans[at], max(from, spans[at].from()), to),
   )
 
-  tiles_are_in_order(spans)
   ended_spans_are_whole(spans[..at], from, to)
   other_spans_add_nothing(spans, 0, at + 1, from, to)
 }

@@ -18,6 +18,7 @@
 - A jump outside the readings, or one that's marked twice, is accepted.
 - Between readings that aren't positive, a parabola that would rise above zero falls back to straight lines too.
 - A dip anywhere between a parabola's three readings rules it out for both of its stretches.
+- In picking a rule, a difference of less than about 1e-13 of the rates counts as a tie. So 0.2, 0.3 and 0.4 are in line, just as 2, 3 and 4 are.
 - Negative readings that shrink toward zero can be a decay. Growth never is, and nor is a fall toward some other level.
 - A decay is judged by the stretch and one reading on each side, or by the nearest four readings at either end of a run.
 - The thinner set has one of the stretch's readings and up to two on each side of it. They're at least one and a half times the stretch's length apart, and were never neighbors. The error is the larger change, from keeping the stretch's first reading or its second.

@@ -44,8 +44,8 @@ demo/main.stet is a longer program, with a jump, a decay and a running total.
 ## How a rule is picked
 A stretch is the time between two joined readings. It gets the first of these that applies, and no rule looks beyond a jump or an overlong gap.
 
-1. **Decay,** if the three or four readings around it shrink toward zero, and an exponential fits them ten times better than a line and, given four, better than a parabola.
-2. **A parabola,** blended from the two that go through the stretch and a neighboring reading. A neighbor that's closer than a quarter of the stretch's length is ignored. There's no parabola if the two bend different ways, or if either would dip below zero between nonnegative readings.
+1. **Decay,** if the three or four readings around it shrink toward zero, and an exponential fits them more than ten times better than a line and, given four, at least as well as a parabola.
+2. **A parabola,** blended from the two that go through the stretch and a neighboring reading. A neighbor that's closer than a quarter of the stretch's length is ignored. There's no parabola if the two bend different ways, or if either is straight or would dip below zero between nonnegative readings. Touching zero isn't a dip.
 3. **A trapezoid.**
 
 To estimate the error, each stretch is fitted again with one of its readings and about half of those nearby left out, and the changes in area are added up. If there are too few readings for that, it's compared with one reading held steady. For a smooth rate the estimate is usually many times the true error, but it isn't a bound: it can't see what happened between readings.

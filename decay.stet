@@ -1,6 +1,6 @@
 // Recognizes readings that are dying away exponentially.
 import ./parabola { bend_through }
-import ./readings { Reading }
+import ./readings { Reading, rounding }
 import ./stretch { ticks_between }
 
 // Any gentle decline is close to an exponential, so one has to fit this many times better than a
@@ -39,11 +39,12 @@ fn is_decay(nearby: [Reading]) -> Bool {
     line_miss += (inner.rate - (first.rate + (last.rate - first.rate) * share)).abs()
   }
 
-  if decay_miss * margin_over_line >= line_miss { return false }
+  doubt = rounding * first.rate.abs()
+  if decay_miss * margin_over_line >= line_miss - doubt { return false }
 
   // A parabola goes through any three readings, so it takes a fourth to test one.
   [a, b, c, d] = nearby else return true
-  decay_miss < parabola_miss(a, b, c, d)
+  decay_miss <= parabola_miss(a, b, c, d) + doubt
 }
 
 // Returns how far b is from the parabola through the other three, plus the same for c.

@@ -1,5 +1,5 @@
 // Fits a parabola to a stretch, from the readings on either side of it.
-import ./readings { Reading }
+import ./readings { Reading, rounding }
 import ./stretch { ticks_between }
 
 // A neighbor's noise is magnified by how much closer it is than the stretch is long. One that's
@@ -44,7 +44,15 @@ pub fn fit_sag(run: [Reading], at: Int) -> F64? {
 // sign.
 fn usable_bend(a: Reading, b: Reading, c: Reading) -> F64? {
   bend = bend_through(a, b, c)
-  if bend == 0.0 or crosses_zero(a, b, bend) or crosses_zero(b, c, bend) { none } else { bend }
+  doubt = (doubt_in_slope(a, b) + doubt_in_slope(b, c)) / ticks_between(a, c)
+  if bend.abs() <= doubt { return none }
+
+  // Rounding can push a parabola that only touches zero across it, so the second try eases it back.
+  for tried in [bend, bend - doubt.copysign(bend)] {
+    if not crosses_zero(a, b, tried) and not crosses_zero(b, c, tried) { return tried }
+  }
+
+  none
 }
 
 // Returns the coefficient of the squared term, in the parabola through three readings.
@@ -53,6 +61,11 @@ pub fn bend_through(a: Reading, b: Reading, c: Reading) -> F64 {
 }
 
 fn slope(a: Reading, b: Reading) -> F64 { (b.rate - a.rate) / ticks_between(a, b) }
+
+// Returns how far rounding may have moved a slope.
+fn doubt_in_slope(a: Reading, b: Reading) -> F64 {
+  rounding * max(a.rate.abs(), b.rate.abs()) / ticks_between(a, b)
+}
 
 fn sag_between(a: Reading, b: Reading, bend: F64) -> F64 {
   bend * ticks_between(a, b) * ticks_between(a, b)

@@ -11,6 +11,11 @@ pub type Tick = Int where first_tick <= it <= last_tick
 // This leaves an F64 enough room for the total of any window, and for the steps of fitting a curve.
 pub const max_rate = 1e250
 
+// A rate such as 0.1 is rounded before it gets here, and fitting rounds again. So in picking a
+// rule, a difference of less than this part of a rate counts as a tie. Otherwise the same readings
+// would get other rules in other units.
+pub const rounding = 1e-13
+
 // The rate is an amount per tick.
 pub data Reading { tick: Tick, rate: F64 }
 

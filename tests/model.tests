@@ -66,7 +66,7 @@ fn shows_decay(points: [Point]) -> Bool {
   [b, c] = inner else return true
   b_miss = (b.rate - through([first, c, last], b.t)).abs()
   c_miss = (c.rate - through([first, b, last], c.t)).abs()
-  miss < b_miss + c_miss
+  miss <= b_miss + c_miss
 }
 
 // This is positive if the middle point is below the line through the others.

@@ -78,3 +78,12 @@ test "rounding doesn't hide an amount that's reached as the rate dies out" {
   amount = curve.total(-522_875_537_527, -1).amount
   expect curve.when_reached(-522_875_537_527, amount) is some(arrival) and arrival.tick <= -1
 }
+
+test "rounding doesn't hide an amount that's reached as the total peaks" {
+  // A battery charges for 20 minutes, and then drains. Ticks are nanoseconds.
+  (hour, sign) = (3_600_000_000_000, each(1.0, -1.0))
+  points = [(0, sign * 2.0), (hour, sign * -4.0), (24 * hour, sign * 9.0), (25 * hour, sign * 9.0)]
+  curve = Curve(series(points.first_items(each(2, 4))), max_gap: hour)
+  amount = curve.total(0, hour / 3 - 2000).amount
+  expect curve.when_reached(0, amount) is some(arrival) and arrival.tick <= hour / 3
+}

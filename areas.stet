@@ -9,8 +9,8 @@ import ./readings as input { first_tick, last_tick }
 import ./search { first_reaching, has_reached, reaches }
 import ./stretch as stretches
 import ./timeline {
-  Contents, Span, contents, gaps_within, has_no_dip, has_runs_apart, is_near_turn, is_nonnegative,
-  is_one_span, is_span_at, is_tiled, uncovered_ticks,
+  Contents, Span, contents, gaps_within, has_no_dip, has_runs_apart, is_nonnegative, is_one_span,
+  is_span_at, is_tiled, uncovered_ticks,
 }
 
 part laws
@@ -174,7 +174,7 @@ pub fn Curve.when_reached(self, from: Tick, amount: F64) -> Arrival? fails NotAN
   // If it's reached at some tick, the moment is found, and not in a later stretch.
   claim if succeeds {
     every tick in from..=last_tick {
-      if @has_reached_at(from, tick, amount) and not is_near_turn(@spans, tick) {
+      if @has_reached_at(from, tick, amount) {
         result is some(arrival)
           and (arrival.tick <= tick or is_one_span(@spans, tick, arrival.tick))
       }
@@ -191,7 +191,7 @@ pub fn Curve.when_reached(self, from: Tick, amount: F64) -> Arrival? fails NotAN
     invariant total.accounts_for(from, if at == 0 { from } else { spans[at - 1].to() })
     invariant total.is_total_of(spans[..at], from, last_tick) and not reaches(total.amount, amount)
     invariant every tick in from..=if at == 0 { from } else { spans[at - 1].to() } {
-      is_near_turn(@spans, tick) or not @has_reached_at(from, tick, amount)
+      not @has_reached_at(from, tick, amount)
     }
 
     start = max(from, span.from())

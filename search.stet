@@ -27,9 +27,7 @@ pub fn first_reaching(stretch: Stretch, from: Tick, carried: F64, target: F64) -
 
   claim if result is none {
     every tick in from + 1..=stretch.end.tick {
-      if tick == stretch.end.tick or not stretch.changes_sign() {
-        not reaches(carried + stretch.area(from, tick), target)
-      }
+      not reaches(carried + stretch.area(from, tick), target)
     }
   }
 

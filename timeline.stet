@@ -91,13 +91,6 @@ pub spec fn is_nonnegative(spans: [Span], from: Int, to: Int) -> Bool {
   }
 }
 
-// The tick lies between a positive and a negative reading, where the total turns back.
-pub spec fn is_near_turn(spans: [Span], tick: Int) -> Bool {
-  any span in spans {
-    span is :covered(stretch, _) and stretch.changes_sign() and span.from() < tick < span.to()
-  }
-}
-
 // No reading lies from one tick up to just before a later one.
 pub spec fn is_one_span(spans: [Span], from: Int, to: Int) -> Bool {
   any span in spans { span.from() < from and to <= span.to() }

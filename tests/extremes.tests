@@ -36,11 +36,10 @@ test "extreme ticks and rates give finite answers" (
   expect total.amount.is_finite() and total.error.is_finite() and total.error >= 0.0
   expect signed or total.amount >= 0.0
 
-  // With ticks this fine, rounding can move the moment within its stretch. It can lose it
-  // altogether only at a peak between readings of opposite signs.
+  // With ticks this fine, rounding can move the moment within its stretch.
   arrival = curve.when_reached(from, total.amount)
   stretch_end = readings.first_where(reading => reading.tick >= to)?.tick else to
-  expect signed or (arrival is some(found) and found.tick <= stretch_end)
+  expect arrival is some(found) and found.tick <= stretch_end
   if arrival is some(found) and found.tick > from {
     expect found.total == curve.total(from, found.tick)
     earlier = curve.total(from, found.tick - 1).amount

@@ -1,4 +1,5 @@
 import areas { Arrival, Curve, NotANumber, Reading, Total }
+import random
 import ./helpers { Sample, SampleTick, joined, sampled, series }
 
 test "an amount is reached at the first whole tick that has it" {
@@ -86,4 +87,24 @@ test "rounding doesn't hide an amount that's reached as the total peaks" {
   curve = Curve(series(points.first_items(each(2, 4))), max_gap: hour)
   amount = curve.total(0, hour / 3 - 2000).amount
   expect curve.when_reached(0, amount) is some(arrival) and arrival.tick <= hour / 3
+}
+
+// The claims only say that the moment is in the right stretch.
+test "an amount near a peak is found by the time of the peak, however fine the ticks" (seed: u64) {
+  var rng = random.new(seed)
+  width = 1 << (20 + rng.below(40))
+  turn = width / 10 + rng.below(width / 10 * 8)
+  sign = each(1.0, -1.0)
+  curl = each(0.0, 1.0) * rng.float()
+  ticks = [0, width, 2 * width]
+  curve = sampled(ticks, t => sign * (1.0 - t / F64(turn)) * (1.0 + curl * t / F64(width)))
+  from = rng.below(turn / 2)
+
+  // This close to the turn, totals differ only in their last few digits.
+  near = 1 + width / 100_000_000
+  for _ in 0..50 {
+    amount = curve.total(from, turn - near + rng.below(2 * near)).amount
+    expect curve.when_reached(from, amount) is some(arrival)
+      and turn - 10 * near <= arrival.tick <= turn + 1 + near / 100_000
+  }
 }

@@ -24,4 +24,4 @@
 - The thinner set has one of the stretch's readings and up to two on each side of it. They're at least one and a half times the stretch's length apart, and were never neighbors. The error is the larger change, from keeping the stretch's first reading or its second.
 - A window that takes part of a stretch gets that share of the stretch's estimated error.
 - An amount is reached only at a whole tick, so a total that passes it and comes back between two ticks hasn't reached it. An amount of zero is reached at once.
-- Where one tick adds less than the last digit of the total, rounding decides which of those ticks is the first to reach an amount. An amount that's within rounding of a peak between a positive and a negative reading may be missed.
+- Where one tick adds less than the last digit of the total, rounding decides which of those ticks is the first to reach an amount.

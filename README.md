@@ -57,7 +57,7 @@ A query takes time in proportion to the readings in its window, plus a binary se
 - **Coverage.** The time between two readings is covered exactly if no jump separates them and they're at most `max_gap` apart. Totals count just those ticks as covered, `gaps` lists the rest in order with the right reasons, and `rule_at` is none exactly there.
 - **No rule crosses a break.** The total of a window between two breaks, error included, is bit for bit what the readings between those breaks would give if there were no others. In any window, the amount and the error are sums over just the stretches that it overlaps, each fitted from the readings between its own two breaks.
 - **Running totals.** A running total, or the total in an arrival, is bit for bit what `total` gives for that window.
-- **The moment.** At the moment that you're given, the amount has been reached, and a tick earlier it hadn't. If the total reaches the amount at some tick, you're given a moment no later than the end of that tick's stretch. That last part leaves out the ticks between a positive and a negative reading.
+- **The moment.** At the moment that you're given, the amount has been reached, and a tick earlier it hadn't. If the total reaches the amount at some tick, you're given a moment no later than the end of that tick's stretch. That rests on a check made on every call, which holds each part of a stretch within the areas up to the stretch's end and up to where its rate changes sign.
 - **Dips.** Each parabola is checked for a dip as it's fitted, and no curve holds one that failed. Between nonnegative readings, the area formula that totals use gives no part of such a parabola an area below zero, apart from rounding: for each tick, 1e-11 of the two rates' sum, plus 1e-29. That last part is proved for rates up to 1e20.
 - **No negative amounts.** Nonnegative readings never give `total` a negative amount. This holds because each area is checked on every call, and held at zero if it's below.
 - **Refusals.** Readings are refused exactly in the cases above, and a window exactly if it's backward.
@@ -68,6 +68,7 @@ The claims that compare two calls are in laws.stet, and the one on the area form
 ## What's only tested
 - Which rule each stretch gets, its areas and its error estimate. They're compared with calculus, and with a slow model in tests/model.tests. That includes that a parabola is given up only for the reasons above, and that a dip in one of its stretches rules it out for the other.
 - That no parabola dips at rates above 1e20, and that none rises above zero between readings that aren't positive.
-- That the moment is the first one within its own stretch, and that an amount isn't missed between a positive and a negative reading. NOTES.md says where rounding limits both.
+- That the moment is the first one within its own stretch. NOTES.md says where rounding limits that.
+- Finding where a rate changes sign, and that the checks on areas only take away rounding.
 - That every answer is finite.
 - The limit of 1e250 on rates, and the index and wording of a refusal.

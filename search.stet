@@ -1,4 +1,5 @@
 // Finds the tick within a stretch at which a running total gets to a target.
+import ./bisection { bisect }
 import ./readings { Tick }
 import ./stretch { Stretch, is_part_of }
 
@@ -31,9 +32,11 @@ pub fn first_reaching(stretch: Stretch, from: Tick, carried: F64, target: F64) -
     }
   }
 
+  if from == stretch.end.tick { return none }
+
   // The total may pass the target and come back, but only by turning where the rate changes sign.
   // So it moves one way between these stops.
-  (before_turn, after_turn) = ticks_around_turn(stretch)
+  (before_turn, after_turn) = stretch.ticks_around_turn(from)
   var low = from
   for stop in [before_turn, after_turn, stretch.end.tick] {
     invariant from <= low <= stretch.end.tick
@@ -48,15 +51,13 @@ pub fn first_reaching(stretch: Stretch, from: Tick, carried: F64, target: F64) -
   }
 
   prove every tick in from + 1..=stretch.end.tick {
-    stretch.changes_sign() or not reaches(carried + stretch.area(from, tick), target)
+    not reaches(carried + stretch.area(from, tick), target)
   } by {
-    stretch.part_is_within_rest(from, tick)
-    part_falls_short(
-      carried,
-      stretch.area(from, tick),
-      stretch.area(from, stretch.end.tick),
-      target,
-    )
+    stretch.part_is_within_a_stop(from, tick)
+    spec part = stretch.area(from, tick)
+    part_falls_short(carried, part, stretch.area(from, before_turn), target)
+    part_falls_short(carried, part, stretch.area(from, after_turn), target)
+    part_falls_short(carried, part, stretch.area(from, stretch.end.tick), target)
   }
 
   none
@@ -68,33 +69,4 @@ proof fn part_falls_short(carried: F64, part: F64, whole: F64, target: F64) {
       and not reaches(carried + whole, target) {
     not reaches(carried + part, target)
   }
-}
-
-// Returns the ticks on either side of the rate's change of sign, or the stretch's start if there's
-// none. The rate changes sign only between readings of opposite signs, and then just once.
-fn ticks_around_turn(stretch: Stretch) -> (Tick, Tick) {
-  (start, end) = (stretch.start, stretch.end)
-  if not (start.rate < 0.0 < end.rate or end.rate < 0.0 < start.rate) {
-    return (start.tick, start.tick)
-  }
-
-  after = bisect(start.tick, end.tick, tick => (stretch.rate_at(tick) < 0.0) == (end.rate < 0.0))
-  (after - 1, after)
-}
-
-// Returns the tick at which a test becomes true, given that it's false at `from` and true at `to`.
-inline fn bisect(from: Tick, to: Tick, is_past: fn(Tick) -> Bool) -> Tick {
-  require from < to
-
-  var low = from, high = to
-  while high - low > 1 {
-    invariant from <= low < high <= to and (high == to or is_past(high))
-    invariant low == from or not is_past(low)
-    decreases high - low
-
-    middle = low + (high - low) / 2
-    if is_past(middle) { high = middle } else { low = middle }
-  }
-
-  high
 }

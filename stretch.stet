@@ -1,4 +1,5 @@
 // The rate between two neighboring readings, and the area under it.
+import ./bisection { bisect }
 import ./parabola { dips }
 import ./readings { Reading, Tick }
 
@@ -30,10 +31,6 @@ pub spec fn Stretch.has_dip(self) -> Bool {
     and (dips(@start.rate, @end.rate, sag) or dips(-@start.rate, -@end.rate, -sag))
 }
 
-pub spec fn Stretch.changes_sign(self) -> Bool {
-  not (@start.rate >= 0.0 and @end.rate >= 0.0) and not (@start.rate <= 0.0 and @end.rate <= 0.0)
-}
-
 // Returns the area between two ticks of the stretch.
 pub fn Stretch.area(self, from: Tick, to: Tick) -> F64 {
   require @start.tick <= from <= to <= @end.tick
@@ -48,20 +45,48 @@ pub fn Stretch.area(self, from: Tick, to: Tick) -> F64 {
   // show as a negative amount, or as one that a search of the stretch can't find.
   if @start.rate >= 0.0 and @end.rate >= 0.0 { return max(0.0, min(area, rest)) }
   if @start.rate <= 0.0 and @end.rate <= 0.0 { return min(0.0, max(area, rest)) }
-  area
+  if to == @end.tick { return area }
+
+  // Between opposite signs the area goes farthest at the turn, and rounding mustn't take it past
+  // that.
+  (before_turn, after_turn) = @ticks_around_turn(from)
+  (before, after) = (@area_by_formula(from, before_turn), @area_by_formula(from, after_turn))
+  (least, most) = (min(min(0.0, rest), min(before, after)), max(max(0.0, rest), max(before, after)))
+  max(least, min(area, most))
+}
+
+// Returns the ticks on either side of the rate's change of sign, but none before the first tick
+// after `from`. Both are the stretch's end if there's no change. The rate changes sign only between
+// readings of opposite signs, and then just once.
+pub fn Stretch.ticks_around_turn(self, from: Tick) -> (Tick, Tick) {
+  require @start.tick <= from < @end.tick
+
+  claim from < result.0 <= result.1 <= @end.tick
+
+  if not (@start.rate < 0.0 < @end.rate or @end.rate < 0.0 < @start.rate) {
+    return (@end.tick, @end.tick)
+  }
+
+  after = bisect(@start.tick, @end.tick, tick => (@rate_at(tick) < 0.0) == (@end.rate < 0.0))
+  (max(from + 1, after - 1), max(from + 1, after))
 }
 
 pub spec fn is_part_of(part: F64, whole: F64) -> Bool {
   part.is_nan() or 0.0 <= part <= whole or whole <= part <= 0.0
 }
 
-pub proof fn Stretch.part_is_within_rest(self, from: Tick, to: Tick) {
-  require @start.tick <= from <= to <= @end.tick
+// A search only has to look at three ticks to see how far a stretch takes the total.
+pub proof fn Stretch.part_is_within_a_stop(self, from: Tick, to: Tick) {
+  require @start.tick <= from < to <= @end.tick
 
-  claim @changes_sign() or is_part_of(@area(from, to), @area(from, @end.tick))
+  spec turn = @ticks_around_turn(from)
+  claim is_part_of(@area(from, to), @area(from, turn.0))
+    or is_part_of(@area(from, to), @area(from, turn.1))
+    or is_part_of(@area(from, to), @area(from, @end.tick))
 }
 
-fn Stretch.area_by_formula(self, from: Tick, to: Tick) -> F64 {
+// This is quicker than `area`, and differs from it only by rounding.
+pub fn Stretch.area_by_formula(self, from: Tick, to: Tick) -> F64 {
   ticks = F64(to - from)
   match @shape {
     :line => ticks * (@line_at(from) + @line_at(to)) / 2.0
@@ -74,7 +99,7 @@ fn Stretch.area_by_formula(self, from: Tick, to: Tick) -> F64 {
   }
 }
 
-pub fn Stretch.rate_at(self, tick: Tick) -> F64 {
+fn Stretch.rate_at(self, tick: Tick) -> F64 {
   match @shape {
     :line => @line_at(tick)
     :decay(fall) => @start.rate * (-fall * F64(tick - @start.tick) / @width()).exp()

@@ -19,8 +19,8 @@ pub fn estimate_error(run: [Reading], at: Int, stretch: Stretch) -> F64 {
   for kept in at..=at + 1 {
     thinned = thin_around(run, kept, min_spacing * width)
     next = thinned.find_where(reading => reading.tick > from) else continue
-    if next == 0 or thinned[next].tick < to { continue }
-    change = (fit_stretch(thinned, next - 1).area(from, to) - area).abs()
+    if next == 0 { continue }
+    change = (fit_stretch(thinned, next - 1).area_by_formula(from, to) - area).abs()
     worst = max(worst else 0.0, change)
   }
 

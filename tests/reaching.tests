@@ -36,7 +36,7 @@ test "a total that peaks inside a stretch is still caught" {
   expect curve.when_reached(0, sign * 50.1) is none
 }
 
-// The proofs stop short of a stretch whose readings have opposite signs.
+// No claim says where the rate changes sign.
 test "the very peak is caught in a long stretch, at any scale" {
   scale = each(1.0, -1.0) * each(1e-9, 1.0, 1e9)
   ticks = [0, 2000, 4000].first_items(each(2, 3))

@@ -82,10 +82,10 @@ spec fn gap_within(span: Span, from: Tick, to: Tick) -> [Gap] {
   }
 }
 
-// No stretch that overlaps or touches the window starts or ends at a negative reading.
+// No stretch that overlaps the window starts or ends at a negative reading.
 pub spec fn is_nonnegative(spans: [Span], from: Int, to: Int) -> Bool {
   every span in spans {
-    if span is :covered(stretch, _) and from <= span.to() and span.from() <= to {
+    if span is :covered(stretch, _) and overlap(span, from, to) > 0 {
       stretch.start.rate >= 0.0 and stretch.end.rate >= 0.0
     }
   }

@@ -2,7 +2,10 @@
 
 ## Open questions about the spec
 - **Is the time around a marked jump covered?** The spec only says that no rule reaches across one. Here the time from the reading before a jump to the reading after it is uncovered, since covering it would mean guessing the rate on each side. A user who knows both rates gives two readings at the jump's tick, and loses no time.
-- **Does a steep decay fall back to straight lines?** A parabola through 100, 10 and 1 dips below zero, but those readings are an exact decay. Here decay is tried first, and the fallback applies where a parabola would otherwise have been used.
+- **Does a steep decay fall back to straight lines?** A parabola through 100, 10 and 1 dips below zero, but those readings are an exact decay. Here decay is tried first, and the fallback applies where a parabola would otherwise have been used. Five ticks apart, those readings total 215 as a decay and 303 as straight lines.
+- **What's the error of a stretch that takes up most of its run?** Here it's compared with one reading held steady. So rates of 0, 64, 64 and 0 at ticks 0, 20, 120 and 140 give the middle stretch 6400 with an error of 0, though the parabola that they lie on has 10844. The alternative is to compare it with the run's outer readings however close they are, which would give 2667.
+- **Should a total that's within rounding of an amount have reached it?** Here it hasn't, so ten stretches of 0.1 don't reach 1. The alternative is a tolerance, and then an arrival's total could be less than the amount.
+- **Must rule 5 hold to the last digit?** Where the rate is nearly zero and ticks are fine, a running total can step back in its last digits. So the moment may not be the very first: in an hour's stretch of nanoseconds, it was seen 30 microseconds late. Ruling that out would cost a binary search for each part of a stretch in every query.
 
 ## Rules that must always hold
 1. Covered and uncovered ticks add up exactly to my window's length.
@@ -19,6 +22,7 @@
 - Between readings that aren't positive, a parabola that would rise above zero falls back to straight lines too.
 - A dip anywhere between a parabola's three readings rules it out for both of its stretches.
 - In picking a rule, a difference of less than about 1e-13 of the rates counts as a tie. So 0.2, 0.3 and 0.4 are in line, just as 2, 3 and 4 are.
+- Rates nearer zero than 1e-250 are accepted, but fitting may underflow and lose their bend. A total of rates near 1e-290 was seen 4% off.
 - Negative readings that shrink toward zero can be a decay. Growth never is, and nor is a fall toward some other level.
 - A decay is judged by the stretch and one reading on each side, or by the nearest four readings at either end of a run.
 - The thinner set has one of the stretch's readings and up to two on each side of it. They're at least one and a half times the stretch's length apart, and were never neighbors. The error is the larger change, from keeping the stretch's first reading or its second.

@@ -38,6 +38,7 @@ demo/main.stet is a longer program, with a jump, a decay and a running total.
 
 - **Units.** A tick is a whole number from -2^62 to 2^62 - 1, in any unit, so nanoseconds since 1970 fit. Passing one outside that range, or a negative `max_gap`, panics, so check outside input with `Tick.of` and `MaxGap.of`. An amount is a rate times ticks: with kilowatts and seconds, divide by 3600 for kilowatt-hours.
 - **Windows** include `from` and stop just before `to`. One that ends before it starts is refused. Uncovered time adds nothing to an amount or to its error, so look at `uncovered` before you trust a total or a moment.
+- **Rounding.** Amounts are compared exactly, and ten stretches of 0.1 add up to a speck less than 1. If a total that lands right on your amount has to count, ask `when_reached` for a speck less.
 - **Jumps.** The time between the readings on either side of a jump is uncovered. One reading at the jump's own tick is the rate after it. To lose no time, give two there: the rate before, and then the rate after.
 - **Readings** are refused, with the index of the bad one, if they're out of order, if a tick repeats other than as such a pair, or if a rate isn't a number between -1e250 and 1e250.
 
@@ -48,7 +49,7 @@ A stretch is the time between two joined readings. It gets the first of these th
 2. **A parabola,** blended from the two that go through the stretch and a neighboring reading. A neighbor that's closer than a quarter of the stretch's length is ignored. There's no parabola if the two bend different ways, or if either is straight or would dip below zero between nonnegative readings. Touching zero isn't a dip.
 3. **A trapezoid.**
 
-To estimate the error, each stretch is fitted again with one of its readings and about half of those nearby left out, and the changes in area are added up. If there are too few readings for that, it's compared with one reading held steady. For a smooth rate the estimate is usually many times the true error, but it isn't a bound: it can't see what happened between readings.
+To estimate the error, each stretch is fitted again with one of its readings and about half of those nearby left out, and the changes in area are added up. If the readings reach less than half its length beyond it on both sides, it's compared with one reading held steady, which shows no error if its two readings are equal. For a smooth rate the estimate is usually many times the true error, but it isn't a bound: it can't see what happened between readings.
 
 A query takes time in proportion to the readings in its window, plus a binary search. A million readings took 0.3 s to fit and 17 ms to total.
 
@@ -67,6 +68,7 @@ The claims that compare two calls are in laws.stet, and the one on the area form
 
 ## What's only tested
 - Which rule each stretch gets, its areas and its error estimate. They're compared with calculus, and with a slow model in tests/model.tests. That includes that a parabola is given up only for the reasons above, and that a dip in one of its stretches rules it out for the other.
+- That a change of units changes no rule, even for readings that are on the edge between two.
 - That no parabola dips at rates above 1e20, and that none rises above zero between readings that aren't positive.
 - That the moment is the first one within its own stretch. NOTES.md says where rounding limits that.
 - Finding where a rate changes sign, and that the checks on areas only take away rounding.

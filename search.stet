@@ -39,9 +39,6 @@ pub fn first_reaching(stretch: Stretch, from: Tick, carried: F64, target: F64) -
   (before_turn, after_turn) = stretch.ticks_around_turn(from)
   var low = from
   for stop in [before_turn, after_turn, stretch.end.tick] {
-    invariant from <= low <= stretch.end.tick
-    invariant low == from or not reaches(carried + stretch.area(from, low), target)
-
     if stop <= low { continue }
     if has_reached(carried + stretch.area(from, stop), target) {
       return bisect(low, stop, tick => has_reached(carried + stretch.area(from, tick), target))

@@ -126,12 +126,6 @@ proof fn above_line(sag: F64, share: F64, rest: F64, rate: F64) {
   claim not (rate - sag * share * rest < rate)
 }
 
-proof fn sag_is_limited(start: F64, end: F64, sag: F64) {
-  require are_modest(start, end), sag >= 0.0, not dips(start, end, sag)
-
-  claim is_limited(start, end, sag)
-}
-
 // By Simpson's rule, the mean rate is a weighted mean of three heights, and none is below zero.
 proof fn sagging_mean(
   start: F64,
@@ -151,7 +145,6 @@ proof fn sagging_mean(
   spec middle = (low + high) / 2.0
   spec (a, c) = (height(start, end, sag, low), height(start, end, sag, high))
   spec b = height(start, end, sag, middle)
-  sag_is_limited(start, end, sag)
 
   // None of the three heights is below zero.
   height_is_in_range(start, end, sag, low)

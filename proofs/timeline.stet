@@ -66,5 +66,5 @@ pub proof fn stops_in(spans: [Span], at: Int, from: Tick, to: Tick) {
   )
 
   ended_spans_are_whole(spans[..at], from, to)
-  other_spans_add_nothing(spans, 0, at + 1, from, to)
+  other_spans_add_nothing(spans, 0, at + 1, from, to)  // This rules out the later spans.
 }

@@ -11,6 +11,14 @@ const min_spacing = 1.5
 // readings is dropped, along with about half of those nearby.
 pub fn estimate_error(run: [Reading], at: Int, stretch: Stretch) -> F64 {
   require 0 <= at < run.size - 1
+  require run[0].tick <= stretch.start.tick, stretch.end.tick <= run[run.size - 1].tick
+
+  claim if is_most_of(stretch, run[0], run[run.size - 1]) {
+    allows_for(result, stretch, stretch.start.rate * stretch.width())
+      and allows_for(result, stretch, stretch.end.rate * stretch.width())
+      and allows_for(result, stretch, area_under_line(stretch.start, run[run.size - 1], stretch))
+      and allows_for(result, stretch, area_under_line(run[0], stretch.end, stretch))
+  }
 
   (from, to) = (stretch.start.tick, stretch.end.tick)
   area = stretch.area(from, to)
@@ -26,6 +34,25 @@ pub fn estimate_error(run: [Reading], at: Int, stretch: Stretch) -> F64 {
 
   // If the run is too short to thin like that, the thinner set is one reading, held steady.
   worst else max((stretch.start.rate * width - area).abs(), (stretch.end.rate * width - area).abs())
+}
+
+// The run from `first` to `last` reaches less than half the stretch's length beyond it on both
+// sides.
+spec fn is_most_of(stretch: Stretch, first: Reading, last: Reading) -> Bool {
+  (from, to) = (stretch.start.tick, stretch.end.tick)
+  2 * (from - first.tick) < to - from and 2 * (last.tick - to) < to - from
+}
+
+// The error is no less than the difference between the stretch's area and another.
+spec fn allows_for(error: F64, stretch: Stretch, other: F64) -> Bool {
+  not (error < (other - stretch.area(stretch.start.tick, stretch.end.tick)).abs())
+}
+
+// Returns the area under the straight line between two readings, over just the stretch's ticks.
+fn area_under_line(start: Reading, end: Reading, stretch: Stretch) -> F64 {
+  require start.tick <= stretch.start.tick, stretch.end.tick <= end.tick
+
+  Stretch { start, end, shape: :line }.area_by_formula(stretch.start.tick, stretch.end.tick)
 }
 
 // Returns `run[kept]` and up to two readings on each side of it, which is enough for any rule.

@@ -154,7 +154,8 @@ pub spec fn has_runs_apart(
 
 spec fn is_fitted(spans: [Span], run: [Reading]) -> Bool {
   spans.size == run.size - 1 and every at, span in spans {
-    run[at].tick < run[at + 1].tick and identical(span, fit_span(run, at))
+    run[0].tick <= run[at].tick < run[at + 1].tick <= run[run.size - 1].tick
+      and identical(span, fit_span(run, at))
   }
 }
 
@@ -204,7 +205,8 @@ fn add_run(edit spans: List<Span>, run: [Reading]) {
 }
 
 fn fit_span(run: [Reading], at: Int) -> Span {
-  require 0 <= at < run.size - 1, run[at].tick < run[at + 1].tick
+  require 0 <= at < run.size - 1,
+    run[0].tick <= run[at].tick < run[at + 1].tick <= run[run.size - 1].tick
 
   stretch = fit_stretch(run, at)
   :covered(stretch, estimate_error(run, at, stretch))

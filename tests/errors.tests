@@ -1,4 +1,4 @@
-import areas { Curve }
+import areas { Curve, Reading }
 import random
 import ./helpers { joined, sampled, series }
 
@@ -104,4 +104,47 @@ test "a long stretch isn't compared with a reading beyond a jump" {
 test "a stretch that can be thinned isn't compared with the end of its run" {
   curve = joined([(0, 10.0), (100, 10.0), (110, 10.0), (160, 2.0), (170, 0.0)])
   expect_total(curve, 0, 100, amount: 1000.0, error: 250.0)
+}
+
+// One and a half times each of these lengths is too fine for a float.
+test "a run that's a tick short of being thinned isn't, however long its stretch" {
+  length = each((1 << 52) - 1, 1 << 60)
+  curve = joined([(0, 10.0), (length, 20.0), (length + (length - 1) / 2, 25.0)])
+  expect (curve.total(0, length).error / F64(length)).is_near(5.0, 1e-9)
+}
+
+test "a very long stretch is compared with a reading just half its length beyond it" {
+  length = (1 << 54) + 6
+  curve = joined([(0, 10.0), (length, 10.0), (length + length / 2, 0.0)])
+  expect (curve.total(0, length).error / F64(length)).is_near(50.0 / 9.0, 1e-9)
+}
+
+// Returns from one to four ticks, which start at 0 and end before `limit`.
+fn random_burst(edit rng: random.Rng, limit: Int) -> List<Int> {
+  var ticks: List<Int> = [0]
+  for _ in 0..rng.below(4) { ticks.push_unique(rng.below(limit)) }
+  ticks.sorted()
+}
+
+// Returns a run that's read in a burst just up to tick 0, and in another from `length` on. Each
+// takes less than half of `length`. The rates are few, so that they're often equal.
+fn random_shift(edit rng: random.Rng, length: Int) -> List<Reading> {
+  limit = length.ceil_div(2)
+  before = random_burst(edit rng, limit).reversed().map(tick => -tick)
+  after = random_burst(edit rng, limit).map(tick => length + tick)
+  (before + after).map(tick => Reading { tick, rate: F64(rng.below(5) - 1) })
+}
+
+// The line to an end of the run goes, on average, over a third of the way to that end's rate. No
+// amount can be nearer than half of that to both the line and the reading that it starts from.
+test "a long stretch's error grows with the swing between it and its run's ends" (seed: u64) {
+  var rng = random.new(seed)
+  for _ in 0..20 {
+    length = 1 + rng.below(10.pow(1 + rng.below(18)))
+    run = random_shift(edit rng, length)
+    at = run.count(reading => reading.tick < 0)
+    (first, start, end, last) = (run[0], run[at], run[at + 1], run[run.size - 1])
+    swing = max((last.rate - start.rate).abs(), (first.rate - end.rate).abs())
+    expect Curve(run, max_gap: length).total(0, length).error >= swing * F64(length) / 6.0
+  }
 }

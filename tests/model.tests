@@ -143,7 +143,16 @@ fn error(points: [Point], at: Int) -> F64 {
     }
   }
 
-  if areas.is_empty() { areas = [start.rate * width, end.rate * width] }
+  (first, last) = (points[0], points[points.size - 1])
+  if start.t - first.t < width / 2.0 and last.t - end.t < width / 2.0 {
+    areas = [
+      start.rate * width,
+      end.rate * width,
+      area_under([start, last], start.t, end.t),
+      area_under([first, end], start.t, end.t),
+    ]
+  }
+
   area = fit(points, at).area(start.t, end.t)
   areas.map(other => (other - area).abs()).max() else panic("there's always an area to compare")
 }
@@ -174,25 +183,42 @@ fn random_run(edit rng: random.Rng) -> List<Reading> {
   run
 }
 
+fn expect_as_in_model(run: [Reading], edit rng: random.Rng) {
+  curve = Curve(run, max_gap: 30)
+  points = run.map(reading => Point { t: F64(reading.tick), rate: reading.rate })
+  for at in 0..run.size - 1 {
+    (start, end) = (run[at].tick, run[at + 1].tick)
+    expected = fit(points, at)
+    expect curve.rule_at(start) == expected.rule()
+    expect curve.total(start, end).amount.is_near(expected.area(F64(start), F64(end)), 1e-9)
+    expect curve.total(start, end).error.is_near(error(points, at), 1e-9)
+
+    from = start + rng.below(end - start)
+    to = from + rng.below(end - from + 1)
+    share = F64(to - from) / F64(end - start)
+    expect curve.total(from, to).amount.is_near(expected.area(F64(from), F64(to)), 1e-9)
+    expect curve.total(from, to).error.is_near(error(points, at) * share, 1e-9)
+  }
+}
+
 test "each stretch has the model's rule, areas and error" (seed: u64) {
   var rng = random.new(seed)
-  for _ in 0..20 {
-    run = random_run(edit rng)
-    curve = Curve(run, max_gap: 30)
-    points = run.map(reading => Point { t: F64(reading.tick), rate: reading.rate })
-    for at in 0..run.size - 1 {
-      (start, end) = (run[at].tick, run[at + 1].tick)
-      expected = fit(points, at)
-      expect curve.rule_at(start) == expected.rule()
-      expect curve.total(start, end).amount.is_near(expected.area(F64(start), F64(end)), 1e-9)
-      expect curve.total(start, end).error.is_near(error(points, at), 1e-9)
+  for _ in 0..20 { expect_as_in_model(random_run(edit rng), edit rng) }
+}
 
-      from = start + rng.below(end - start)
-      to = from + rng.below(end - from + 1)
-      share = F64(to - from) / F64(end - start)
-      expect curve.total(from, to).amount.is_near(expected.area(F64(from), F64(to)), 1e-9)
-      expect curve.total(from, to).error.is_near(error(points, at) * share, 1e-9)
+// The readings on each side reach less than half the long stretch's length, just half, or more.
+test "a run that's mostly one stretch has the model's rules, areas and errors" (seed: u64) {
+  var rng = random.new(seed)
+  for _ in 0..20 {
+    var run = random_run(edit rng), tick = 0
+    run.truncate(2 + rng.below(6))
+    long = rng.below(max(1, run.size - 1))
+    for at in 0..run.size {
+      run[at].tick = tick
+      tick += if at == long { 10 + rng.below(21) } else { 1 + rng.below(6) }
     }
+
+    expect_as_in_model(run, edit rng)
   }
 }
 

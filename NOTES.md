@@ -3,7 +3,6 @@
 ## Open questions about the spec
 - **Is the time around a marked jump covered?** The spec only says that no rule reaches across one. Here the time from the reading before a jump to the reading after it is uncovered, since covering it would mean guessing the rate on each side. A user who knows both rates gives two readings at the jump's tick, and loses no time.
 - **Does a steep decay fall back to straight lines?** A parabola through 100, 10 and 1 dips below zero, but those readings are an exact decay. Here decay is tried first, and the fallback applies where a parabola would otherwise have been used. Five ticks apart, those readings total 215 as a decay and 303 as straight lines.
-- **What's the error of a stretch that takes up most of its run?** Here it's compared with one reading held steady. So rates of 0, 64, 64 and 0 at ticks 0, 20, 120 and 140 give the middle stretch 6400 with an error of 0, though the parabola that they lie on has 10844. The alternative is to compare it with the run's outer readings however close they are, which would give 2667.
 - **Should a total that's within rounding of an amount have reached it?** Here it hasn't, so ten stretches of 0.1 don't reach 1. The alternative is a tolerance, and then an arrival's total could be less than the amount.
 - **Must rule 5 hold to the last digit?** Where the rate is nearly zero and ticks are fine, a running total can step back in its last digits. So the moment may not be the very first: in an hour's stretch of nanoseconds, it was seen 30 microseconds late. Ruling that out would cost a binary search for each part of a stretch in every query.
 
@@ -14,6 +13,8 @@
 4. The running total at a tick is the total of the window that ends there.
 5. At the moment that I'm given, my amount has been reached, and it hadn't been before.
 6. Readings that make no sense are refused, and never turned into a total.
+7. A stretch that can't be thinned has an error at least as large as its difference from each of its readings held steady, and from the line from each across it to the end of its run, apart from rounding.
+8. Nothing beyond a marked jump or an overlong gap changes a stretch's amount or its error.
 
 ## Other rules
 - If the time between two readings is too long and also has a jump, its gap's reason is `:jump`.
@@ -26,6 +27,8 @@
 - Negative readings that shrink toward zero can be a decay. Growth never is, and nor is a fall toward some other level.
 - A decay is judged by the stretch and one reading on each side, or by the nearest four readings at either end of a run.
 - The thinner set has one of the stretch's readings and up to two on each side of it. They're at least one and a half times the stretch's length apart, and were never neighbors. The error is the larger change, from keeping the stretch's first reading or its second.
+- For a stretch of more than about 3e15 ticks, that spacing rounds. If this leaves no thinner set, the stretch gets the error of one that can't be thinned.
+- A stretch that can't be thinned is compared with no readings but its own and its run's first and last. So its error can be 0 though others in the run differ.
 - A window that takes part of a stretch gets that share of the stretch's estimated error.
 - An amount is reached only at a whole tick, so a total that passes it and comes back between two ticks hasn't reached it. An amount of zero is reached at once.
 - Where one tick adds less than the last digit of the total, rounding decides which of those ticks is the first to reach an amount.

@@ -49,14 +49,24 @@ A stretch is the time between two joined readings. It gets the first of these th
 2. **A parabola,** blended from the two that go through the stretch and a neighboring reading. A neighbor that's closer than a quarter of the stretch's length is ignored. There's no parabola if the two bend different ways, or if either is straight or would dip below zero between nonnegative readings. Touching zero isn't a dip.
 3. **A trapezoid.**
 
-To estimate the error, each stretch is fitted again with one of its readings and about half of those nearby left out, and the changes in area are added up. If the readings reach less than half its length beyond it on both sides, it's compared with one reading held steady, which shows no error if its two readings are equal. For a smooth rate the estimate is usually many times the true error, but it isn't a bound: it can't see what happened between readings.
+## How the error is estimated
+Each stretch is fitted again with one of its readings and about half of those nearby left out, and the changes in area are added up.
 
+A run is a series of joined readings. If a stretch's run reaches less than half the stretch's length beyond it on both sides, it can't be thinned like that. Its error is then the largest difference between its amount and four other areas over its own ticks:
+- each of its two readings, held steady;
+- the straight line from its first reading to the last reading of its run;
+- the straight line from the first reading of its run to its second reading.
+
+For a smooth rate the estimate is usually many times the true error, but it isn't a bound, since readings can't show what happened between them. **An error of 0 doesn't mean that the amount is exact.** A run of just two equal readings gives 0, whatever the rate did in between.
+
+## Speed
 A query takes time in proportion to the readings in its window, plus a binary search. A million readings took 0.3 s to fit and 17 ms to total.
 
 ## What's proved
 - **Ticks.** Covered and uncovered ticks add up exactly to the window's length, in every total, running total and arrival. The lengths of a window's gaps add up to its uncovered ticks.
 - **Coverage.** The time between two readings is covered exactly if no jump separates them and they're at most `max_gap` apart. Totals count just those ticks as covered, `gaps` lists the rest in order with the right reasons, and `rule_at` is none exactly there.
 - **No rule crosses a break.** The total of a window between two breaks, error included, is bit for bit what the readings between those breaks would give if there were no others. In any window, the amount and the error are sums over just the stretches that it overlaps, each fitted from the readings between its own two breaks.
+- **A stretch that can't be thinned** is given an error no smaller than any of its four differences. That the lines' areas are right is only tested, and so is that the error is no larger.
 - **Running totals.** A running total, or the total in an arrival, is bit for bit what `total` gives for that window.
 - **The moment.** At the moment that you're given, the amount has been reached, and a tick earlier it hadn't. If the total reaches the amount at some tick, you're given a moment no later than the end of that tick's stretch. That rests on a check made on every call, which holds each part of a stretch within the areas up to the stretch's end and up to where its rate changes sign.
 - **Dips.** Each parabola is checked for a dip as it's fitted, and no curve holds one that failed. Between nonnegative readings, the area formula that totals use gives no part of such a parabola an area below zero, apart from rounding: for each tick, 1e-11 of the two rates' sum, plus 1e-29. That last part is proved for rates up to 1e20.
@@ -67,7 +77,7 @@ A query takes time in proportion to the readings in its window, plus a binary se
 The claims that compare two calls are in laws.stet, and the one on the area formula is in proofs/stretch.stet.
 
 ## What's only tested
-- Which rule each stretch gets, its areas and its error estimate. They're compared with calculus, and with a slow model in tests/model.tests. That includes that a parabola is given up only for the reasons above, and that a dip in one of its stretches rules it out for the other.
+- Which rule each stretch gets, its areas, and the rest of its error estimate. They're compared with calculus, and with a slow model in tests/model.tests. That includes that a parabola is given up only for the reasons above, and that a dip in one of its stretches rules it out for the other.
 - That a change of units changes no rule, even for readings that are on the edge between two.
 - That no parabola dips at rates above 1e20, and that none rises above zero between readings that aren't positive.
 - That the moment is the first one within its own stretch. NOTES.md says where rounding limits that.

@@ -20,7 +20,13 @@ pub fn estimate_error(run: [Reading], at: Int, stretch: Stretch) -> F64 {
       and allows_for(result, stretch, area_under_line(run[0], stretch.end, stretch))
   }
 
+  (first, last) = (run[0], run[run.size - 1])
   (from, to) = (stretch.start.tick, stretch.end.tick)
+
+  // This is decided in whole ticks, since the spacing below rounds for a very long stretch.
+  reach = max(from - first.tick, last.tick - to)
+  if reach < (to - from).ceil_div(2) { return compare_with_lines(stretch, first, last) }
+
   area = stretch.area(from, to)
   width = ticks_between(stretch.start, stretch.end)
   var worst: F64? = none
@@ -32,8 +38,8 @@ pub fn estimate_error(run: [Reading], at: Int, stretch: Stretch) -> F64 {
     worst = max(worst else 0.0, change)
   }
 
-  // If the run is too short to thin like that, the thinner set is one reading, held steady.
-  worst else max((stretch.start.rate * width - area).abs(), (stretch.end.rate * width - area).abs())
+  // That rounding can also leave no thinner set for a run that only just reaches far enough.
+  worst else compare_with_lines(stretch, first, last)
 }
 
 // The run from `first` to `last` reaches less than half the stretch's length beyond it on both
@@ -46,6 +52,25 @@ spec fn is_most_of(stretch: Stretch, first: Reading, last: Reading) -> Bool {
 // The error is no less than the difference between the stretch's area and another.
 spec fn allows_for(error: F64, stretch: Stretch, other: F64) -> Bool {
   not (error < (other - stretch.area(stretch.start.tick, stretch.end.tick)).abs())
+}
+
+// Returns the error of a stretch that can't be thinned, given the first and last readings of its
+// run. Each of its own readings is held steady, and is also joined to the run's end on the other
+// side.
+fn compare_with_lines(stretch: Stretch, first: Reading, last: Reading) -> F64 {
+  require first.tick <= stretch.start.tick, stretch.end.tick <= last.tick
+
+  area = stretch.area(stretch.start.tick, stretch.end.tick)
+  others = [
+    stretch.start.rate * stretch.width(),
+    stretch.end.rate * stretch.width(),
+    area_under_line(stretch.start, last, stretch),
+    area_under_line(first, stretch.end, stretch),
+  ]
+
+  var worst = 0.0
+  for other in others { worst = max(worst, (other - area).abs()) }
+  worst
 }
 
 // Returns the area under the straight line between two readings, over just the stretch's ticks.

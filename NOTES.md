@@ -1,22 +1,20 @@
 # Notes
 
 ## Open questions about the spec
-- **Is the time around a marked jump covered?** The spec only says that no rule reaches across one. Here the time from the reading before a jump to the reading after it is uncovered, since covering it would mean guessing the rate on each side. A user who knows both rates gives two readings at the jump's tick, and loses no time.
-- **Does a steep decay fall back to straight lines?** A parabola through 100, 10 and 1 dips below zero, but those readings are an exact decay. Here decay is tried first, and the fallback applies where a parabola would otherwise have been used. Five ticks apart, those readings total 215 as a decay and 303 as straight lines.
-- **Should a total that's within rounding of an amount have reached it?** Here it hasn't, so ten stretches of 0.1 don't reach 1. The alternative is a tolerance, and then an arrival's total could be less than the amount.
-- **Must rule 5 hold to the last digit?** Where the rate is nearly zero and ticks are fine, a running total can step back in its last digits. So the moment may not be the very first: in an hour's stretch of nanoseconds, it was seen 30 microseconds late. Ruling that out would cost a binary search for each part of a stretch in every query.
+None.
 
 ## Rules that must always hold
 1. Covered and uncovered ticks add up exactly to my window's length.
 2. No rule reaches across a jump that I marked or a gap longer than I allowed, and all the other time between my readings is covered.
 3. Between nonnegative readings I never get a negative amount: where a parabola would dip below zero, I get straight lines.
 4. The running total at a tick is the total of the window that ends there.
-5. At the moment that I'm given, my amount has been reached, and it hadn't been before.
+5. At the moment that I'm given, my amount has been reached, and it hadn't been before, apart from rounding within that stretch.
 6. Readings that make no sense are refused, and never turned into a total.
 7. A stretch that can't be thinned has an error at least as large as its difference from each of its readings held steady, and from the line from each across it to the end of its run, apart from rounding.
 8. Nothing beyond a marked jump or an overlong gap changes a stretch's amount or its error.
 
 ## Other rules
+- The time around a marked jump is uncovered, unless a pair of readings at its tick gives both rates.
 - If the time between two readings is too long and also has a jump, its gap's reason is `:jump`.
 - If several readings are bad, the refusal names the first.
 - A jump outside the readings, or one that's marked twice, is accepted.
@@ -24,11 +22,13 @@
 - A dip anywhere between a parabola's three readings rules it out for both of its stretches.
 - In picking a rule, a difference of less than about 1e-13 of the rates counts as a tie. So 0.2, 0.3 and 0.4 are in line, just as 2, 3 and 4 are.
 - Rates nearer zero than 1e-250 are accepted, but fitting may underflow and lose their bend. A total of rates near 1e-290 was seen 4% off.
+- Decay is tried before the parabola, and wins a tie with it. A decay never crosses zero, so it needs no fallback: 100, 10 and 1 are a decay, though their parabola dips.
 - Negative readings that shrink toward zero can be a decay. Growth never is, and nor is a fall toward some other level.
 - A decay is judged by the stretch and one reading on each side, or by the nearest four readings at either end of a run.
 - The thinner set has one of the stretch's readings and up to two on each side of it. They're at least one and a half times the stretch's length apart, and were never neighbors. The error is the larger change, from keeping the stretch's first reading or its second.
 - For a stretch of more than about 3e15 ticks, that spacing rounds. If this leaves no thinner set, the stretch gets the error of one that can't be thinned.
 - A stretch that can't be thinned is compared with no readings but its own and its run's first and last. So its error can be 0 though others in the run differ.
 - A window that takes part of a stretch gets that share of the stretch's estimated error.
+- Amounts are compared exactly, with no tolerance, so ten stretches of 0.1 don't reach 1.
 - An amount is reached only at a whole tick, so a total that passes it and comes back between two ticks hasn't reached it. An amount of zero is reached at once.
-- Where one tick adds less than the last digit of the total, rounding decides which of those ticks is the first to reach an amount.
+- Within one stretch, rounding in a total's last digits may decide which tick is the first to reach an amount. That happens where a tick adds next to nothing: in an hour's stretch of nanoseconds, a moment was seen 30 microseconds late.

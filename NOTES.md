@@ -7,11 +7,15 @@ None.
 1. Covered and uncovered ticks add up exactly to my window's length.
 2. No rule reaches across a jump that I marked or a gap longer than I allowed, and all the other time between my readings is covered.
 3. Between nonnegative readings I never get a negative amount: where a parabola would dip below zero, I get straight lines.
-4. The running total at a tick is the total of the window that ends there.
-5. At the moment that I'm given, my amount has been reached, and it hadn't been before, apart from rounding within that stretch.
+4. The running total at a tick is the total of the window that ends there, estimates included.
+5. At the moment that I'm given, my amount has been reached, and it hadn't been before, apart from rounding within that stretch or estimate. That goes for the overall amount too.
 6. Readings that make no sense are refused, and never turned into a total.
 7. A stretch that can't be thinned has an error at least as large as its difference from each of its readings held steady, and from the line from each across it to the end of its run, apart from rounding.
 8. Nothing beyond a marked jump or an overlong gap changes a stretch's amount or its error.
+9. An estimate comes from one run alone, lies within the reach of it, and never passes a marked jump. No tick is estimated twice, and no covered tick at all.
+10. A window's listed estimates add up exactly to its estimated ticks, and to its estimated amount apart from rounding.
+11. Nonnegative readings never give me a negative estimate.
+12. Estimated ticks are still uncovered. Whatever the reach, and with or without tails, I get the same amount, error, covered and uncovered ticks, gaps, rule at a tick and moment for the measured amount.
 
 ## Other rules
 - The time around a marked jump is uncovered, unless a pair of readings at its tick gives both rates.
@@ -32,3 +36,8 @@ None.
 - Amounts are compared exactly, with no tolerance, so ten stretches of 0.1 don't reach 1.
 - An amount is reached only at a whole tick, so a total that passes it and comes back between two ticks hasn't reached it. An amount of zero is reached at once.
 - Within one stretch, rounding in a total's last digits may decide which tick is the first to reach an amount. That happens where a tick adds next to nothing: in an hour's stretch of nanoseconds, a moment was seen 30 microseconds late.
+- An overlong gap is split at the middle whenever its reason is `:too_long`. That includes one with a jump at its start, or with a pair at its end, since both of its readings reach into it.
+- A backward estimate stops at the middle of an overlong gap even if the run before it has no tail to fill the other half.
+- A reading of zero is held like any other, so its ticks are estimated and listed, with an amount of 0.
+- A tail's "strictly falling" is exact, with no allowance for rounding. Three readings that barely fall give a tail that's all but steady.
+- A tail is estimated for its whole reach, even after its rate has shrunk to nothing.

@@ -5,6 +5,8 @@ pub module
 must only panic explicitly
 
 import ./breaks { Jumps }
+import ./hole as holes
+import ./reach { fill_holes }
 import ./readings as input { first_tick, last_tick }
 import ./search { first_reaching, has_reached, reaches }
 import ./stretch as stretches
@@ -21,8 +23,11 @@ pub type BadReadings = input.BadReadings
 pub type Gap = timeline.Gap
 pub type Reason = breaks.Reason
 pub type Rule = stretches.Rule
+pub type Estimate = holes.Estimate
+pub type EstimateKind = holes.EstimateKind
 
 pub type MaxGap = Int where it >= 0
+pub type Reach = Int where it >= 0
 
 // What a window holds. Uncovered ticks add nothing to the amount, or to its error.
 pub data Total {
@@ -71,8 +76,15 @@ pub type Curve { spans: List<Span> }
 // most `max_gap` ticks apart, and none of the `jumps`, which can be in any order, separates them.
 //
 // One reading at a jump's tick is the rate after the jump. Two are the rates before and after it.
-pub fn Curve.new(readings: [Reading], max_gap: MaxGap, jumps: [Tick] = []) -> Curve
-    fails BadReadings {
+//
+// Uncovered time is estimated for up to `reach` ticks on each side of a run of joined readings, by
+// holding the nearest one steady.
+pub fn Curve.new(
+  readings: [Reading],
+  max_gap: MaxGap,
+  jumps: [Tick] = [],
+  reach: Reach = 0,
+) -> Curve fails BadReadings {
   claim succeeds == input.is_valid(readings, jumps)
   claim if succeeds {
     result.spans.size == readings.size + 1
@@ -85,7 +97,9 @@ pub fn Curve.new(readings: [Reading], max_gap: MaxGap, jumps: [Tick] = []) -> Cu
 
   marked = Jumps(jumps)
   input.validate(readings, marked)
-  Curve { spans: timeline.lay_out(readings, marked, max_gap) }
+  var spans = timeline.lay_out(readings, marked, max_gap)
+  fill_holes(edit spans, readings, marked, reach)
+  Curve { spans }
 }
 
 // Returns the total for the window that starts at `from` and stops just before `to`.
@@ -234,12 +248,28 @@ pub fn Curve.gaps(self, from: Tick, to: Tick) -> List<Gap> fails BackwardWindow 
     invariant gaps == gaps_within(spans[..at], from, to)
     invariant gaps.sum(gap => gap.to - gap.from) == uncovered_ticks(spans[..at], from, to)
 
-    :uncovered(gap) = span else continue
-    part = Gap { from: max(from, gap.from), to: min(to, gap.to), reason: gap.reason }
+    :uncovered(hole) = span else continue
+    part = Gap { from: max(from, span.from()), to: min(to, span.to()), reason: hole.gap.reason }
     if part.from < part.to { gaps.push(part) }
   }
 
   gaps
+}
+
+// Returns the estimates for a window's uncovered time in order, each cut to the window.
+pub fn Curve.estimates(self, from: Tick, to: Tick) -> List<Estimate> fails BackwardWindow {
+  claim fails == (to < from)
+
+  if to < from { fail BackwardWindow { from, to } }
+
+  var estimates = List<Estimate>()
+  for span in @spans_in(from, to) {
+    :uncovered(hole) = span else continue
+    if hole.estimate(:forward, from, to) is some(estimate) { estimates.push(estimate) }
+    if hole.estimate(:backward, from, to) is some(estimate) { estimates.push(estimate) }
+  }
+
+  estimates
 }
 
 // Returns the rule that was picked for the stretch that a tick is in, or none if it's uncovered.

@@ -26,8 +26,12 @@ fn Jumps.has_between(self, low: Tick, high: Tick) -> Bool {
   @first_from(low + 1) is some(jump) and jump < high
 }
 
-fn Jumps.first_from(self, tick: Int) -> Tick? {
+pub fn Jumps.first_from(self, tick: Int) -> Tick? {
   @ticks.get(@ticks.partition_point(jump => jump < tick))
+}
+
+pub fn Jumps.last_before(self, tick: Tick) -> Tick? {
+  @ticks.get(@ticks.partition_point(jump => jump < tick) - 1)
 }
 
 // Says whether the time from the reading before an index to the one at it should be covered.
@@ -73,12 +77,17 @@ pub fn break_before(readings: [Reading], at: Int, jumps: Jumps, max_gap: Int) ->
   claim if result is some(reason) { reason == reason_at(readings, at, jumps.ticks) }
 
   (from, to) = (readings[at - 1].tick, readings[at].tick)
-
-  // A reading at a jump's tick gives the rate after the jump, unless it's the first of a pair.
-  is_first_of_pair = at + 1 < readings.size and readings[at + 1].tick == to
-  if from == to or jumps.has_between(from, to) or (jumps.has(to) and not is_first_of_pair) {
+  if from == to or jumps.has_between(from, to) or is_just_after_jump(readings, at, jumps) {
     return :jump
   }
 
   if to - from > max_gap { :too_long } else { none }
+}
+
+// A reading at a jump's tick gives the rate after the jump, unless it's the first of a pair.
+pub fn is_just_after_jump(readings: [Reading], at: Int, jumps: Jumps) -> Bool {
+  require 0 <= at < readings.size
+
+  is_first_of_pair = at + 1 < readings.size and readings[at + 1].tick == readings[at].tick
+  jumps.has(readings[at].tick) and not is_first_of_pair
 }

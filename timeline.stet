@@ -1,6 +1,7 @@
 // Divides all of time into spans, each of which is either covered by a stretch or uncovered.
 import ./breaks { Jumps, Reason, break_before, is_run, is_unbroken, may_join, reason_at }
 import ./fit { fit_stretch }
+import ./hole { Hole }
 import ./readings { Reading, Tick, first_tick, last_tick }
 import ./stretch { Stretch }
 import ./thinning { estimate_error }
@@ -8,21 +9,21 @@ import ./thinning { estimate_error }
 part proofs/timeline
 
 // A covered span holds the estimated error of its whole stretch.
-pub type Span = covered(Stretch, F64) | uncovered(Gap)
+pub type Span = covered(Stretch, F64) | uncovered(Hole)
 
 pub data Gap { from: Tick, to: Tick, reason: Reason } where from <= to
 
 pub fn Span.from(self) -> Tick {
   match self {
     :covered(stretch, _) => stretch.start.tick
-    :uncovered(gap) => gap.from
+    :uncovered(hole) => hole.gap.from
   }
 }
 
 pub fn Span.to(self) -> Tick {
   match self {
     :covered(stretch, _) => stretch.end.tick
-    :uncovered(gap) => gap.to
+    :uncovered(hole) => hole.gap.to
   }
 }
 
@@ -75,8 +76,8 @@ pub spec fn gaps_within(spans: [Span], from: Tick, to: Tick) -> [Gap] {
 }
 
 spec fn gap_within(span: Span, from: Tick, to: Tick) -> [Gap] {
-  if span is :uncovered(gap) and overlap(span, from, to) > 0 {
-    [Gap { from: max(from, gap.from), to: min(to, gap.to), reason: gap.reason }]
+  if span is :uncovered(hole) and overlap(span, from, to) > 0 {
+    [Gap { from: max(from, span.from()), to: min(to, span.to()), reason: hole.gap.reason }]
   } else {
     []
   }
@@ -131,7 +132,7 @@ pub spec fn is_span_at(
       == (0 < at < readings.size and may_join(readings, at, jumps, max_gap))
     and match span {
       :covered(_, _) => joins(span, readings[at - 1], readings[at])
-      :uncovered(gap) => gap.reason == reason_at(readings, at, jumps)
+      :uncovered(hole) => hole.gap.reason == reason_at(readings, at, jumps)
     }
 }
 
@@ -219,5 +220,5 @@ spec fn joins(span: Span, start: Reading, end: Reading) -> Bool {
 fn uncovered(from: Tick, to: Tick, reason: Reason) -> Span {
   require from <= to
 
-  :uncovered(Gap { from, to, reason })
+  :uncovered(Hole(Gap { from, to, reason }))
 }

@@ -40,5 +40,11 @@ pub fn Sample.jumps(self) -> List<Tick> {
 
 pub fn Sample.curve(self) -> Curve { Curve(@readings(), @max_gap, @jumps()) }
 
+pub type SampleReach = Int where 0 <= it <= 12
+
+pub fn Sample.reaching(self, reach: SampleReach) -> Curve {
+  Curve(@readings(), @max_gap, @jumps(), reach)
+}
+
 // A tick before, among or after a sample's readings.
 pub type SampleTick = Int where -3 <= it <= 130

@@ -1,0 +1,53 @@
+// A gap, and the parts of it that are estimated from the readings at its ends.
+import ./readings { Reading, Tick }
+import ./stretch { Stretch }
+import ./timeline { Gap }
+
+// The reading at the gap's start reaches forward up to one tick, and the one at its end reaches
+// back to another. Either part may be empty. A hole is kept this small, and makes its stretches
+// when they're needed, because every span of a curve takes as much room as the largest kind.
+pub data Hole {
+  gap: Gap,
+  forward_to: Tick,
+  forward_rate: F64 = 0.0,
+  backward_from: Tick,
+  backward_rate: F64 = 0.0,
+} where gap.from <= forward_to <= backward_from <= gap.to
+
+// Returns a hole in which nothing is estimated.
+pub fn Hole.new(gap: Gap) -> Hole { Hole { gap, forward_to: gap.from, backward_from: gap.to } }
+
+pub type Direction = forward | backward
+
+pub type EstimateKind = held | decay
+
+// What some uncovered time is taken to have held, going by the reading at `reading_tick`.
+pub data Estimate { from: Tick, to: Tick, reading_tick: Tick, kind: EstimateKind, amount: F64 }
+
+// Returns the part of one of the hole's two estimates that's inside a window, unless it's empty.
+pub fn Hole.estimate(self, direction: Direction, from: Tick, to: Tick) -> Estimate? {
+  stretch = try @stretch(direction)
+  (start, end) = (max(from, stretch.start.tick), min(to, stretch.end.tick))
+  if start >= end { return none }
+
+  Estimate {
+    from: start,
+    to: end,
+    reading_tick: if direction is :forward { @gap.from } else { @gap.to },
+    kind: :held,
+    amount: stretch.area(start, end),
+  }
+}
+
+// Returns the rate over the whole of one of the hole's two estimates, unless it's empty.
+pub fn Hole.stretch(self, direction: Direction) -> Stretch? {
+  match direction {
+    :forward => held(@forward_rate, @gap.from, @forward_to)
+    :backward => held(@backward_rate, @backward_from, @gap.to)
+  }
+}
+
+fn held(rate: F64, from: Tick, to: Tick) -> Stretch? {
+  if from >= to { return none }
+  Stretch { start: Reading { tick: from, rate }, end: Reading { tick: to, rate }, shape: :line }
+}

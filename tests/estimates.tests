@@ -1,0 +1,144 @@
+import areas { BackwardWindow, Curve, Estimate, Gap, Reach, Reading, Tick }
+import ./helpers { Sample, SampleReach, SampleTick, series }
+
+fn held(from: Tick, to: Tick, reading_tick: Tick, amount: F64) -> Estimate {
+  Estimate { from, to, reading_tick, kind: :held, amount }
+}
+
+// A pump that's turned down somewhere between ticks 10 and 20.
+fn pump(jumps: [Tick], reach: Reach) -> Curve {
+  Curve(
+    series([(0, 8.0), (10, 8.0), (20, 1.0), (30, 1.0)]),
+    max_gap: 100,
+    jumps: jumps,
+    reach: reach,
+  )
+}
+
+test "the readings on both sides of a jump are held up to it" {
+  curve = pump(jumps: [14], reach: 10)
+  expect curve.estimates(0, 30) == [held(10, 14, 10, 32.0), held(14, 20, 20, 6.0)]
+  expect curve.estimates(12, 17) == [held(12, 14, 10, 16.0), held(14, 17, 20, 3.0)]
+  expect curve.estimates(0, 10) == [] and curve.estimates(12, 12) == []
+  expect curve.estimates(1, 0) fails BackwardWindow { from: 1, to: 0 }
+}
+
+test "an estimate goes as far as the reach, even outside the readings" {
+  expect pump(jumps: [14], reach: 5).estimates(-10, 40)
+    == [held(-5, 0, 0, 40.0), held(10, 14, 10, 32.0), held(15, 20, 20, 5.0), held(30, 35, 30, 5.0)]
+}
+
+test "nothing is estimated unless a reach is given" {
+  readings = series([(0, 8.0), (10, 8.0), (20, 1.0), (30, 1.0)])
+  expect Curve(readings, 100, [14]).estimates(-10, 40) == []
+  expect Curve([], 100, reach: 10).estimates(-10, 40) == []
+  expect Reach.of(-1) is none and Reach.of(Int.max_value()) is not none
+}
+
+test "time between two jumps has no estimate" {
+  expect pump(jumps: [13, 18], reach: 10).estimates(0, 30)
+    == [held(10, 13, 10, 24.0), held(18, 20, 20, 2.0)]
+}
+
+test "a jump outside the readings stops an estimate too" {
+  expect pump(jumps: [-7, -2, 33, 36], reach: 10).estimates(-20, 50)
+    == [held(-2, 0, 0, 16.0), held(30, 33, 30, 3.0)]
+}
+
+test "a single reading at a jump reaches only forward" {
+  expect pump(jumps: [20], reach: 10).estimates(0, 30) == [held(10, 20, 10, 80.0)]
+  expect Curve(series([(5, 2.0)]), 100, [5], reach: 4).estimates(0, 20) == [held(5, 9, 5, 8.0)]
+}
+
+test "an overlong gap is split at the middle, unless it has a jump" {
+  readings = series([(0, 2.0), (10, 4.0), (51, 6.0), (61, 6.0)])
+  curve = Curve(readings, max_gap: 10, reach: 100)
+  expect curve.estimates(0, 61) == [held(10, 31, 10, 84.0), held(31, 51, 51, 120.0)]
+  expect curve.gaps(0, 61) == [Gap { from: 10, to: 51, reason: :too_long }]
+  expect Curve(readings, max_gap: 10, jumps: [45], reach: 100).estimates(0, 61)
+    == [held(10, 45, 10, 140.0), held(45, 51, 51, 36.0)]
+}
+
+test "of a pair, the first reaches backward and the second forward" {
+  curve = Curve(series([(0, 2.0), (50, 3.0), (50, 7.0)]), max_gap: 10, jumps: [50], reach: 10)
+  expect curve.total(0, 100).covered == 0
+  expect curve.estimates(0, 100)
+    == [held(0, 10, 0, 20.0), held(40, 50, 50, 30.0), held(50, 60, 50, 70.0)]
+}
+
+test "jumps that don't separate an overlong gap's readings leave it split at the middle" {
+  curve = Curve(series([(0, 2.0), (50, 3.0), (50, 7.0)]), max_gap: 10, jumps: [0, 50], reach: 99)
+  expect curve.estimates(-9, 50) == [held(0, 25, 0, 50.0), held(25, 50, 50, 75.0)]
+}
+
+test "a reading that's joined to no other reaches both ways" {
+  (rate, amount) = each((-3.0, -12.0), (0.0, 0.0))
+  expect Curve(series([(5, rate)]), max_gap: 100, reach: 4).estimates(0, 20)
+    == [held(1, 5, 5, amount), held(5, 9, 5, amount)]
+}
+
+test "the greatest reach stops at the ends of time" {
+  (first, last) = (-(1 << 62), (1 << 62) - 1)
+  curve = Curve(series([(each(first, last), 1.0)]), max_gap: 0, reach: Int.max_value())
+  expect curve.estimates(first, last).map(part => (part.from, part.to)) == [(first, last)]
+}
+
+// This is the model, from README.md's words. It returns the index of the reading that a tick is
+// estimated from, and looks at all of the readings and jumps to find it.
+fn source_of(sample: Sample, reach: Int, tick: Tick) -> Int? {
+  if sample.curve().rule_at(tick) is not none { return none }
+
+  (readings, jumps) = (sample.readings(), sample.jumps())
+  before = readings.find_last_where(reading => reading.tick <= tick)
+  after = readings.find_where(reading => reading.tick > tick)
+  var forward: Int? = none, backward: Int? = none
+  if before is some(at) and not jumps.any(jump => readings[at].tick < jump <= tick) {
+    forward = tick - readings[at].tick
+  }
+
+  if after is some(at) {
+    end = readings[at].tick
+    is_pair = readings.count(reading => reading.tick == end) == 2
+    if not jumps.any(jump => tick < jump < end or (jump == end and not is_pair)) {
+      backward = end - 1 - tick
+    }
+  }
+
+  // Of the readings that no jump keeps away, the nearer has the tick, and the earlier wins a tie.
+  if forward is some(distance) and distance <= (backward else distance) {
+    return if distance < reach { before } else { none }
+  }
+
+  if backward is some(distance) and distance < reach { after } else { none }
+}
+
+test "estimates agree with a look at single ticks" (
+  sample: Sample,
+  reach: SampleReach,
+  a: SampleTick,
+  b: SampleTick,
+) {
+  readings = sample.readings()
+  (from, to) = each((min(a, b), max(a, b)), (-15, 145))
+  var expected = List<Estimate>(), previous: Int? = none
+  for tick in from..to {
+    source = source_of(sample, reach, tick)
+    if source is some(at) {
+      if source != previous or tick == readings[at].tick {
+        expected.push(held(tick, tick, readings[at].tick, 0.0))
+      }
+
+      expected[expected.size - 1].to += 1
+      expected[expected.size - 1].amount += readings[at].rate
+    }
+
+    previous = source
+  }
+
+  listed = sample.reaching(reach).estimates(from, to)
+  expect listed.size == expected.size
+  for at, estimate in listed {
+    expect estimate == Estimate { ..expected[at], amount: estimate.amount }
+    expect estimate.amount.is_near(expected[at].amount, 1e-10)
+  }
+}

@@ -29,13 +29,20 @@ pub type EstimateKind = holes.EstimateKind
 pub type MaxGap = Int where it >= 0
 pub type Reach = Int where it >= 0
 
-// What a window holds. Uncovered ticks add nothing to the amount, or to its error.
+// What a window holds. Uncovered ticks add nothing to the amount, or to its error, even if they're
+// estimated.
 pub data Total {
   amount: F64 = 0.0,  // In the readings' unit of rate, times ticks.
   error: F64 = 0.0,   // An estimate of how far off the amount may be, and not a bound.
   covered: Int = 0,
   uncovered: Int = 0,
+  estimated_ticks: Int = 0,  // These are among the uncovered ones.
+  estimated_amount: F64 = 0.0,
 }
+
+// The measured amount plus the estimated one. It isn't a field, so that a Total which a caller
+// writes out without any estimates is still equal to the curve's.
+pub fn Total.overall(self) -> F64 { @amount + @estimated_amount }
 
 // Every tick of a window is counted once, as either covered or uncovered.
 pub spec fn Total.accounts_for(self, from: Int, to: Int) -> Bool {
@@ -327,6 +334,16 @@ fn Total.add(edit self, span: Span, from: Tick, to: Tick) {
       @error += error * (F64(to - from) / stretch.width())
       @covered += to - from
     }
-    :uncovered(_) => @uncovered += to - from
+    :uncovered(hole) => {
+      @uncovered += to - from
+      @add_estimate(hole.estimate(:forward, from, to))
+      @add_estimate(hole.estimate(:backward, from, to))
+    }
   }
+}
+
+fn Total.add_estimate(edit self, part: Estimate?) {
+  estimate = part else return
+  @estimated_ticks += estimate.to - estimate.from
+  @estimated_amount += estimate.amount
 }

@@ -1,4 +1,4 @@
-import areas { BackwardWindow, Curve, Estimate, Gap, Reach, Reading, Tick }
+import areas { BackwardWindow, Curve, Estimate, Gap, Reach, Tick, Total }
 import ./helpers { Sample, SampleReach, SampleTick, series }
 
 fn held(from: Tick, to: Tick, reading_tick: Tick, amount: F64) -> Estimate {
@@ -81,6 +81,68 @@ test "the greatest reach stops at the ends of time" {
   (first, last) = (-(1 << 62), (1 << 62) - 1)
   curve = Curve(series([(each(first, last), 1.0)]), max_gap: 0, reach: Int.max_value())
   expect curve.estimates(first, last).map(part => (part.from, part.to)) == [(first, last)]
+}
+
+test "a total keeps its estimates apart from what was measured" {
+  curve = pump(jumps: [14], reach: 10)
+  measured = Total { amount: 90.0, covered: 20, uncovered: 10 }
+  expect curve.total(0, 30) == Total { ..measured, estimated_ticks: 10, estimated_amount: 38.0 }
+  expect curve.total(0, 30).overall() == 128.0
+  expect curve.total(12, 17) == Total { uncovered: 5, estimated_ticks: 5, estimated_amount: 19.0 }
+  expect curve.running_totals(0, [12, 17, 30]).map(total => total.overall()) == [96.0, 115.0, 128.0]
+}
+
+test "uncovered time beyond the reach still counts for nothing" {
+  measured = Total { amount: 90.0, covered: 20, uncovered: 30 }
+  total = pump(jumps: [14], reach: 5).total(-10, 40)
+  expect total == Total { ..measured, estimated_ticks: 19, estimated_amount: 82.0 }
+  expect total.overall() == 172.0
+  expect pump(jumps: [14], reach: 0).total(-10, 40) == measured and measured.overall() == 90.0
+}
+
+test "both halves of an overlong gap count toward the overall amount" {
+  curve = Curve(series([(0, 2.0), (10, 4.0), (51, 6.0), (61, 6.0)]), max_gap: 10, reach: 100)
+  expect curve.total(0, 61).amount == 90.0 and curve.total(0, 61).overall() == 294.0
+}
+
+test "the moment for the measured amount ignores estimates, but its total has them" {
+  curve = pump(jumps: [14], reach: 10)
+  expect curve.when_reached(0, 90.0)?.tick == 30
+  expect curve.when_reached(0, 90.0)?.total == curve.total(0, 30)
+  expect curve.when_reached(0, 100.0) is none
+}
+
+test "a window's estimates add up to its total's" (
+  sample: Sample,
+  reach: SampleReach,
+  a: SampleTick,
+  b: SampleTick,
+) {
+  (curve, from, to) = (sample.reaching(reach), min(a, b), max(a, b))
+  (total, listed) = (curve.total(from, to), curve.estimates(from, to))
+  expect listed.sum(estimate => estimate.to - estimate.from) == total.estimated_ticks
+  expect listed.sum(estimate => estimate.amount).is_near(total.estimated_amount, 1e-10)
+  expect total.estimated_ticks <= total.uncovered
+}
+
+fn measured_part(total: Total) -> Total {
+  Total { ..total, estimated_ticks: 0, estimated_amount: 0.0 }
+}
+
+test "a reach changes nothing that was measured" (
+  sample: Sample,
+  reach: SampleReach,
+  from: SampleTick,
+) {
+  (plain, curve, start) = (sample.curve(), sample.reaching(reach), from / 8)
+  for tick in start..140 {
+    total = plain.total(start, tick)
+    expect measured_part(curve.total(start, tick)) == total
+    expect curve.gaps(start, tick) == plain.gaps(start, tick)
+    expect curve.rule_at(tick) == plain.rule_at(tick)
+    expect curve.when_reached(start, total.amount)?.tick
+      == plain.when_reached(start, total.amount)?.tick
+  }
 }
 
 // This is the model, from README.md's words. It returns the index of the reading that a tick is

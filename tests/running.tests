@@ -1,5 +1,5 @@
 import areas { BackwardWindow, Curve, Tick, Total }
-import ./helpers { Sample, SampleTick, series }
+import ./helpers { Sample, SampleReach, SampleTick, series }
 
 test "a running total stands still through a gap" {
   curve = Curve(series([(0, 1.0), (10, 1.0), (30, 2.0), (40, 2.0)]), max_gap: 10)
@@ -15,15 +15,26 @@ test "ticks that go backward are refused" {
   expect curve.running_totals(5, [8, 7]) fails BackwardWindow { from: 8, to: 7 }
 }
 
-test "each running total is exactly its window's" (sample: Sample, from: SampleTick, steps: [u8]) {
-  curve = sample.curve()
+test "each running total is exactly its window's" (
+  sample: Sample,
+  reach: SampleReach,
+  from: SampleTick,
+  steps: [u8],
+) {
+  curve = each(sample.curve(), sample.reaching(reach))
   ticks = steps.sorted().map(step => Tick(from + Int(step)))
   expect curve.running_totals(from, ticks) == ticks.map(tick => curve.total(from, tick))
 }
 
-test "two windows add up to the one that they make" (sample: Sample, cut: SampleTick) {
-  curve = sample.curve()
+test "two windows add up to the one that they make" (
+  sample: Sample,
+  reach: SampleReach,
+  cut: SampleTick,
+) {
+  curve = each(sample.curve(), sample.reaching(reach))
   (left, right, whole) = (curve.total(-3, cut), curve.total(cut, 130), curve.total(-3, 130))
   expect whole.amount.is_near(left.amount + right.amount, 1e-10)
   expect whole.error.is_near(left.error + right.error, 1e-10)
+  expect whole.estimated_amount.is_near(left.estimated_amount + right.estimated_amount, 1e-10)
+  expect whole.estimated_ticks == left.estimated_ticks + right.estimated_ticks
 }

@@ -85,12 +85,14 @@ pub type Curve { spans: List<Span> }
 // One reading at a jump's tick is the rate after the jump. Two are the rates before and after it.
 //
 // Uncovered time is estimated for up to `reach` ticks on each side of a run of joined readings, by
-// holding the nearest one steady.
+// holding the nearest one steady. With `decaying_tails`, no reading is held forward, and a run that
+// ends by dying away goes on as an exponential.
 pub fn Curve.new(
   readings: [Reading],
   max_gap: MaxGap,
   jumps: [Tick] = [],
   reach: Reach = 0,
+  decaying_tails: Bool = false,
 ) -> Curve fails BadReadings {
   claim succeeds == input.is_valid(readings, jumps)
   claim if succeeds {
@@ -105,7 +107,7 @@ pub fn Curve.new(
   marked = Jumps(jumps)
   input.validate(readings, marked)
   var spans = timeline.lay_out(readings, marked, max_gap)
-  fill_holes(edit spans, readings, marked, reach)
+  fill_holes(edit spans, readings, marked, reach, decaying_tails)
   Curve { spans }
 }
 

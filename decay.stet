@@ -18,6 +18,18 @@ pub fn fit_decay(run: [Reading], at: Int) -> F64? {
   if is_decay(nearby) { log_ratio(run[at], run[at + 1]) } else { none }
 }
 
+// Returns the logarithm of the factor by which a run's tail shrinks over some ticks, given the
+// run's last three readings, or none if they aren't dying away.
+pub fn fit_tail(a: Reading, b: Reading, c: Reading, ticks: Int) -> F64? {
+  if not (shrinks(a, b) and shrinks(b, c)) { return none }
+
+  // A long tail magnifies any error in its fall. Unlike `log_ratio`, this stays accurate for rates
+  // that barely differ, and finite for ones whose ratio overflows.
+  excess = (a.rate - c.rate) / c.rate
+  fall = if excess.is_finite() { excess.log1p() } else { a.rate.abs().ln() - c.rate.abs().ln() }
+  fall * (F64(ticks) / ticks_between(a, c))
+}
+
 // Draws each kind of curve through the outer readings, and sees which comes closest to the inner
 // ones.
 fn is_decay(nearby: [Reading]) -> Bool {

@@ -10,6 +10,7 @@ pub data Hole {
   gap: Gap,
   forward_to: Tick,
   forward_rate: F64 = 0.0,
+  tail_fall: F64? = none,  // If the forward part decays, it shrinks by exp(tail_fall) in all.
   backward_from: Tick,
   backward_rate: F64 = 0.0,
 } where gap.from <= forward_to <= backward_from <= gap.to
@@ -34,7 +35,7 @@ pub fn Hole.estimate(self, direction: Direction, from: Tick, to: Tick) -> Estima
     from: start,
     to: end,
     reading_tick: if direction is :forward { @gap.from } else { @gap.to },
-    kind: :held,
+    kind: if stretch.shape is :decay(_) { :decay } else { :held },
     amount: stretch.area(start, end),
   }
 }
@@ -42,12 +43,18 @@ pub fn Hole.estimate(self, direction: Direction, from: Tick, to: Tick) -> Estima
 // Returns the rate over the whole of one of the hole's two estimates, unless it's empty.
 pub fn Hole.stretch(self, direction: Direction) -> Stretch? {
   match direction {
-    :forward => held(@forward_rate, @gap.from, @forward_to)
-    :backward => held(@backward_rate, @backward_from, @gap.to)
+    :forward => stretch_of(@forward_rate, @tail_fall, @gap.from, @forward_to)
+    :backward => stretch_of(@backward_rate, none, @backward_from, @gap.to)
   }
 }
 
-fn held(rate: F64, from: Tick, to: Tick) -> Stretch? {
+fn stretch_of(rate: F64, tail_fall: F64?, from: Tick, to: Tick) -> Stretch? {
   if from >= to { return none }
-  Stretch { start: Reading { tick: from, rate }, end: Reading { tick: to, rate }, shape: :line }
+
+  start = Reading { tick: from, rate }
+  fall = tail_fall else return Stretch { start, end: Reading { tick: to, rate }, shape: :line }
+
+  // A decay's areas come from its first rate and its fall. Its last rate only has to show that it
+  // doesn't cross zero.
+  Stretch { start, end: Reading { tick: to, rate: 0.0 }, shape: :decay(fall) }
 }

@@ -1,23 +1,32 @@
 // Decides how far each reading reaches into the uncovered time beside it.
 import ./breaks { Jumps, is_just_after_jump }
+import ./decay { fit_tail }
 import ./hole { Hole }
 import ./readings { Reading }
 import ./timeline { Gap, Span }
 
 // Adds estimates to the uncovered spans, given the span that ends at each reading and then the one
 // that follows the last.
-pub fn fill_holes(edit spans: List<Span>, readings: [Reading], jumps: Jumps, reach: Int) {
+pub fn fill_holes(
+  edit spans: List<Span>,
+  readings: [Reading],
+  jumps: Jumps,
+  reach: Int,
+  decaying_tails: Bool,
+) {
   require spans.size == readings.size + 1, reach >= 0
 
   if reach == 0 { return }
   for at in 0..spans.size {
     :uncovered(hole) = spans[at] else continue
-    spans[at] = :uncovered(fill(hole.gap, readings, at, jumps, reach))
+    var filled = hold_readings(hole.gap, readings, at, jumps, reach)
+    if decaying_tails { filled = with_tail(filled, spans[..at]) }
+    spans[at] = :uncovered(filled)
   }
 }
 
 // Fills the gap that ends at the reading at an index, or that follows the last.
-fn fill(gap: Gap, readings: [Reading], at: Int, jumps: Jumps, reach: Int) -> Hole {
+fn hold_readings(gap: Gap, readings: [Reading], at: Int, jumps: Jumps, reach: Int) -> Hole {
   require 0 <= at <= readings.size, reach >= 0
 
   var hole = Hole(gap)
@@ -32,6 +41,18 @@ fn fill(gap: Gap, readings: [Reading], at: Int, jumps: Jumps, reach: Int) -> Hol
   }
 
   hole
+}
+
+// Puts the tail of the run before a hole in place of its held reading, or nothing if it has no
+// tail.
+fn with_tail(hole: Hole, before: [Span]) -> Hole {
+  if before.last_items(2) is [:covered(first, _), :covered(second, _)]
+      and fit_tail(first.start, second.start, second.end, hole.forward_to - hole.gap.from)
+        is some(fall) {
+    Hole { ..hole, tail_fall: fall }
+  } else {
+    Hole { ..hole, forward_to: hole.gap.from }
+  }
 }
 
 // Returns how many of a gap's ticks the reading at its start may have.

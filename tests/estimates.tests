@@ -118,7 +118,7 @@ test "a window's estimates add up to its total's" (
   a: SampleTick,
   b: SampleTick,
 ) {
-  (curve, from, to) = (sample.reaching(reach), min(a, b), max(a, b))
+  (curve, from, to) = (sample.reaching(reach, each(false, true)), min(a, b), max(a, b))
   (total, listed) = (curve.total(from, to), curve.estimates(from, to))
   expect listed.sum(estimate => estimate.to - estimate.from) == total.estimated_ticks
   expect listed.sum(estimate => estimate.amount).is_near(total.estimated_amount, 1e-10)
@@ -134,7 +134,7 @@ test "a reach changes nothing that was measured" (
   reach: SampleReach,
   from: SampleTick,
 ) {
-  (plain, curve, start) = (sample.curve(), sample.reaching(reach), from / 8)
+  (plain, curve, start) = (sample.curve(), sample.reaching(reach, each(false, true)), from / 8)
   for tick in start..140 {
     total = plain.total(start, tick)
     expect measured_part(curve.total(start, tick)) == total
@@ -174,33 +174,80 @@ fn source_of(sample: Sample, reach: Int, tick: Tick) -> Int? {
   if backward is some(distance) and distance < reach { after } else { none }
 }
 
+// Returns the factor by which the tail that follows a reading shrinks each tick, if it has one.
+fn tail_factor(sample: Sample, at: Int) -> F64? {
+  if at < 2 { return none }
+
+  readings = sample.readings()
+  (a, b, c) = (readings[at - 2], readings[at - 1], readings[at])
+  is_one_run = a.tick < b.tick < c.tick and sample.curve().gaps(a.tick, c.tick) == []
+  if not is_one_run or not (a.rate > b.rate > c.rate > 0.0 or a.rate < b.rate < c.rate < 0.0) {
+    return none
+  }
+
+  (c.rate / a.rate).pow(1.0 / F64(c.tick - a.tick))
+}
+
+// Returns the estimate for one tick.
+fn estimate_at(sample: Sample, reach: Int, decaying_tails: Bool, tick: Tick) -> Estimate? {
+  at = try source_of(sample, reach, tick)
+  reading = sample.readings()[at]
+  whole = held(tick, tick + 1, reading.tick, reading.rate)
+  if not decaying_tails or tick < reading.tick { return whole }
+
+  factor = try tail_factor(sample, at)
+  rate = reading.rate * factor.powi(tick - reading.tick)
+  Estimate { ..whole, kind: :decay, amount: rate * (factor - 1.0) / factor.ln() }
+}
+
+fn expect_as_in_model(
+  sample: Sample,
+  reach: SampleReach,
+  decaying_tails: Bool,
+  from: Tick,
+  to: Tick,
+) {
+  var expected = List<Estimate>()
+  for tick in from..to {
+    next = estimate_at(sample, reach, decaying_tails, tick) else continue
+
+    // An estimate goes on for as long as it's from one reading, and on one side of it.
+    if edit expected.last() is some(last)
+        and last.reading_tick == next.reading_tick
+        and tick != next.reading_tick {
+      last.to += 1
+      last.amount += next.amount
+    } else {
+      expected.push(next)
+    }
+  }
+
+  listed = sample.reaching(reach, decaying_tails).estimates(from, to)
+  expect listed.size == expected.size
+  for at, estimate in listed {
+    expect estimate == Estimate { ..expected[at], amount: estimate.amount }
+    expect estimate.amount.is_near(expected[at].amount, 1e-10)
+  }
+}
+
 test "estimates agree with a look at single ticks" (
   sample: Sample,
   reach: SampleReach,
   a: SampleTick,
   b: SampleTick,
 ) {
-  readings = sample.readings()
   (from, to) = each((min(a, b), max(a, b)), (-15, 145))
-  var expected = List<Estimate>(), previous: Int? = none
-  for tick in from..to {
-    source = source_of(sample, reach, tick)
-    if source is some(at) {
-      if source != previous or tick == readings[at].tick {
-        expected.push(held(tick, tick, readings[at].tick, 0.0))
-      }
+  expect_as_in_model(sample, reach, each(false, true), from, to)
+}
 
-      expected[expected.size - 1].to += 1
-      expected[expected.size - 1].amount += readings[at].rate
-    }
-
-    previous = source
-  }
-
-  listed = sample.reaching(reach).estimates(from, to)
-  expect listed.size == expected.size
-  for at, estimate in listed {
-    expect estimate == Estimate { ..expected[at], amount: estimate.amount }
-    expect estimate.amount.is_near(expected[at].amount, 1e-10)
-  }
+// Few samples have a run that ends by dying away, so this one sorts its levels.
+test "tails agree with a look at single ticks" (
+  sample: Sample,
+  reach: SampleReach,
+  from: SampleTick,
+) {
+  levels = sample.steps.map(((_, level)) => level).sorted_by(level => (level < 0, -level.abs()))
+  var falling = sample
+  for at, level in levels { falling.steps[at].1 = level }
+  expect_as_in_model(falling, reach, true, each(-15, from), 145)
 }

@@ -42,8 +42,8 @@ pub fn Sample.curve(self) -> Curve { Curve(@readings(), @max_gap, @jumps()) }
 
 pub type SampleReach = Int where 0 <= it <= 12
 
-pub fn Sample.reaching(self, reach: SampleReach) -> Curve {
-  Curve(@readings(), @max_gap, @jumps(), reach)
+pub fn Sample.reaching(self, reach: SampleReach, decaying_tails: Bool) -> Curve {
+  Curve(@readings(), @max_gap, @jumps(), reach, decaying_tails)
 }
 
 // A tick before, among or after a sample's readings.

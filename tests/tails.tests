@@ -1,0 +1,85 @@
+import areas { Curve, Estimate, Reach, Tick }
+import ./helpers { series }
+
+const last_tick = (1 << 62) - 1
+
+fn with_tails(points: [(Int, F64)], reach: Reach, jumps: [Tick] = []) -> Curve {
+  Curve(series(points), max_gap: 100, jumps: jumps, reach: reach, decaying_tails: true)
+}
+
+// Returns a window's estimates, with their amounts rounded to two places.
+fn rounded(curve: Curve, from: Tick, to: Tick) -> List<Estimate> {
+  curve.estimates(from, to).map(part => Estimate { ..part, amount: part.amount.round_to(2) })
+}
+
+const dose: List<(Int, F64)> = [(0, 80.0), (10, 40.0), (20, 20.0)]
+
+test "a dose's whole tail is estimated" {
+  sign = each(1.0, -1.0)
+  curve = with_tails(dose.map(((tick, rate)) => (tick, sign * rate)), 1 << 62, jumps: [0])
+  expect curve.total(0, 30).amount.round_to(2) == sign * 865.62
+  expect rounded(curve, 0, 30)
+    == [Estimate { from: 20, to: 30, reading_tick: 20, kind: :decay, amount: sign * 144.27 }]
+  expect curve.total(30, 40).estimated_amount.round_to(2) == sign * 72.13
+
+  whole = curve.total(-5, last_tick)
+  expect whole.estimated_amount.round_to(2) == sign * 288.54
+  expect whole.overall().round_to(2) == sign * 1154.16
+  expect whole.estimated_ticks == last_tick - 20
+}
+
+test "without tails, a dose's last reading is held" {
+  curve = Curve(series(dose), max_gap: 100, jumps: [0], reach: 1 << 62)
+  expect curve.total(20, 30).estimated_amount == 200.0
+}
+
+test "a tail goes through the first and last of three readings, whatever their rules" {
+  curve = with_tails([(0, 80.0), (10, 50.0), (20, 20.0)], 10)
+  expect curve.rule_at(each(0, 10)) == :trapezoid
+  expect rounded(curve, -10, 30) == [
+    Estimate { from: -10, to: 0, reading_tick: 0, kind: :held, amount: 800.0 },
+    Estimate { from: 20, to: 30, reading_tick: 20, kind: :decay, amount: 144.27 },
+  ]
+}
+
+test "a run that doesn't end by dying away has no tail" {
+  (a, b, c) = each(
+    (80.0, 20.0, 20.0),
+    (80.0, 80.0, 20.0),
+    (80.0, 50.0, 0.0),
+    (80.0, 50.0, -20.0),
+    (20.0, 50.0, 80.0),
+    (-20.0, -50.0, -80.0),
+  )
+
+  expect with_tails([(0, a), (10, b), (20, c)], 10).estimates(0, 30) == []
+}
+
+test "a tail needs three readings of one run" {
+  expect with_tails([(0, 80.0), (10, 50.0), (20, 20.0)], 10, jumps: [5]).estimates(20, 30) == []
+  expect with_tails([(-200, 80.0), (10, 50.0), (20, 20.0)], 10).estimates(20, 30) == []
+  expect with_tails([(10, 80.0), (10, 50.0), (20, 20.0)], 10, jumps: [10]).estimates(20, 30) == []
+}
+
+test "a tail stops at a jump, or at the middle of an overlong gap" {
+  points = dose + [(221, 1.0)]
+  expect with_tails(points, 999).estimates(0, 221).map(part => part.to) == [121, 221]
+  expect with_tails(points, 999, jumps: [30]).estimates(0, 221).map(part => part.to) == [30, 221]
+}
+
+test "a backward estimate doesn't take the half of a gap that has no tail" {
+  expect with_tails([(0, 1.0), (201, 2.0)], 999).estimates(0, 201)
+    == [Estimate { from: 101, to: 201, reading_tick: 201, kind: :held, amount: 200.0 }]
+}
+
+test "a tail keeps its precision when its readings barely fall" {
+  step = 2.0.powi(-51)
+  curve = with_tails([(0, 3.0 + 2.0 * step), (1, 3.0 + step), (2, 3.0)], Int.max_value())
+  expect curve.total(2, 12).estimated_amount.is_near(30.0, 1e-10)
+  expect (curve.total(2, last_tick).estimated_amount * step).is_near(9.0, 1e-10)
+}
+
+test "a tail is found when the ratio of its readings overflows" {
+  curve = with_tails([(0, 1e200), (1, 1.0), (2, 1e-200)], Int.max_value())
+  expect (curve.total(2, last_tick).estimated_amount * 1e200 * 1e200.ln()).is_near(1.0, 1e-10)
+}

@@ -5,10 +5,10 @@ pub module
 must only panic explicitly
 
 import ./breaks { Jumps }
-import ./hole as holes
+import ./hole as holes { Direction, Hole }
 import ./reach { fill_holes }
 import ./readings as input { first_tick, last_tick }
-import ./search { first_reaching, has_reached, reaches }
+import ./search { Carried, first_reaching, has_reached, reaches }
 import ./stretch as stretches
 import ./timeline {
   Contents, Span, contents, gaps_within, has_no_dip, has_runs_apart, is_nonnegative, is_one_span,
@@ -44,6 +44,16 @@ pub data Total {
 // writes out without any estimates is still equal to the curve's.
 pub fn Total.overall(self) -> F64 { @amount + @estimated_amount }
 
+// Which of a total's amounts is meant: just the measured one, or that plus the estimated one.
+pub type Basis = measured | overall
+
+fn Total.amount_on(self, basis: Basis) -> F64 {
+  match basis {
+    :measured => @amount
+    :overall => @overall()
+  }
+}
+
 // Every tick of a window is counted once, as either covered or uncovered.
 pub spec fn Total.accounts_for(self, from: Int, to: Int) -> Bool {
   @covered >= 0 and @uncovered >= 0 and @covered + @uncovered == to - from
@@ -57,7 +67,7 @@ spec fn Total.is_total_of(self, spans: [Span], from: Tick, to: Tick) -> Bool {
 }
 
 // When an amount was reached, and the total up to then. If that has uncovered ticks, the real
-// moment may have been another, since nothing was counted for them.
+// moment may have been another, since nothing was measured for them.
 pub data Arrival { tick: Tick, total: Total }
 
 // A window can't end before it starts.
@@ -180,13 +190,15 @@ pub fn Curve.running_totals(self, from: Tick, ticks: [Tick]) -> List<Total> fail
 }
 
 // Returns the first tick at which the total since `from` has risen to `amount`, or has fallen to it
-// if it's negative. Returns none if the readings never get there.
-pub fn Curve.when_reached(self, from: Tick, amount: F64) -> Arrival? fails NotANumber {
+// if it's negative. Returns none if the readings never get there. Estimates count only if the
+// basis is `:overall`.
+pub fn Curve.when_reached(self, from: Tick, amount: F64, basis: Basis = :measured) -> Arrival?
+    fails NotANumber {
   claim fails == amount.is_nan()
   claim if succeeds and result is some(arrival) {
     arrival.total.accounts_for(from, arrival.tick)
       and arrival.total.is_total_of(@spans, from, arrival.tick)
-      and reaches(arrival.total.amount, amount)
+      and reaches(arrival.total.amount_on(basis), amount)
   }
 
   // It hadn't been reached a tick earlier.
@@ -208,11 +220,12 @@ pub fn Curve.when_reached(self, from: Tick, amount: F64) -> Arrival? fails NotAN
 
   var total = Total {}
   proof timeline.other_spans_add_nothing(@spans, 0, 0, from, from)
-  if has_reached(total.amount, amount) { return Arrival { tick: from, total } }
+  if has_reached(total.amount_on(basis), amount) { return Arrival { tick: from, total } }
   spans = @spans_in(from, last_tick)
   for at, span in spans {
     invariant total.accounts_for(from, if at == 0 { from } else { spans[at - 1].to() })
-    invariant total.is_total_of(spans[..at], from, last_tick) and not reaches(total.amount, amount)
+    invariant total.is_total_of(spans[..at], from, last_tick)
+      and not reaches(total.amount_on(basis), amount)
     invariant every tick in from..=if at == 0 { from } else { spans[at - 1].to() } {
       not @has_reached_at(from, tick, amount)
     }
@@ -225,8 +238,7 @@ pub fn Curve.when_reached(self, from: Tick, amount: F64) -> Arrival? fails NotAN
       timeline.stops_in(spans, at, from, tick)
     }
 
-    if span is :covered(stretch, _)
-        and first_reaching(stretch, start, total.amount, amount) is some(tick) {
+    if total.search_span(span, start, amount, basis) is some(tick) {
       total.add(span, start, tick)
       return Arrival { tick, total }
     }
@@ -318,6 +330,35 @@ fn Curve.spans_in(self, from: Tick, to: Tick) -> [Span] {
   }
 
   @spans[first..end]
+}
+
+// Returns the first tick of a span at which the target is reached, given that this is the total at
+// the tick `from`, and that it falls short.
+fn Total.search_span(self, span: Span, from: Tick, target: F64, basis: Basis) -> Tick? {
+  require span.from() <= from <= span.to()
+
+  match span {
+    :covered(stretch, _) => {
+      fixed = if basis is :overall { @estimated_amount } else { 0.0 }
+      first_reaching(stretch, from, Carried { growing: @amount, fixed }, target)
+    }
+    :uncovered(hole) => {
+      if basis is :measured { return none }
+      if @search_estimate(hole, :forward, from, target) is some(tick) { return tick }
+
+      var later = self
+      later.add_estimate(hole.estimate(:forward, from, span.to()))
+      later.search_estimate(hole, :backward, from, target)
+    }
+  }
+}
+
+fn Total.search_estimate(self, hole: Hole, direction: Direction, from: Tick, target: F64) -> Tick? {
+  stretch = try hole.stretch(direction)
+  if from >= stretch.end.tick { return none }
+
+  carried = Carried { growing: @estimated_amount, fixed: @amount }
+  first_reaching(stretch, max(from, stretch.start.tick), carried, target)
 }
 
 // Adds the part of a span that lies between two of its ticks.

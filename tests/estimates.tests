@@ -1,4 +1,4 @@
-import areas { BackwardWindow, Curve, Estimate, Gap, Reach, Tick, Total }
+import areas { Arrival, BackwardWindow, Curve, Estimate, Gap, NotANumber, Reach, Tick, Total }
 import ./helpers { Sample, SampleReach, SampleTick, series }
 
 fn held(from: Tick, to: Tick, reading_tick: Tick, amount: F64) -> Estimate {
@@ -110,6 +110,34 @@ test "the moment for the measured amount ignores estimates, but its total has th
   expect curve.when_reached(0, 90.0)?.tick == 30
   expect curve.when_reached(0, 90.0)?.total == curve.total(0, 30)
   expect curve.when_reached(0, 100.0) is none
+}
+
+test "the moment for the overall amount may fall in estimated time" {
+  curve = pump(jumps: [14], reach: 10)
+  expect curve.when_reached(0, 90.0, :overall) == Arrival { tick: 12, total: curve.total(0, 12) }
+  expect curve.when_reached(0, 100.0, :overall)?.tick == 13
+  expect curve.when_reached(0, 115.0, :overall)?.tick == 17
+  expect curve.when_reached(0, 120.0, :overall)?.tick == 22
+  expect curve.when_reached(12, 0.0, :overall) == Arrival { tick: 12, total: Total {} }
+  expect curve.when_reached(0, F64.nan(), :overall) fails NotANumber {}
+}
+
+test "the overall amount may be reached after the last reading" {
+  curve = pump(jumps: [14], reach: 5)
+  expect curve.when_reached(-10, 172.0, :overall)?.tick == 35
+  expect curve.when_reached(-10, 173.0, :overall) is none
+}
+
+test "the overall amount falls to a negative one" {
+  arrival = Curve(series([(5, -3.0)]), max_gap: 100, reach: 4).when_reached(0, -10.0, :overall)
+  expect arrival?.tick == 5 and arrival?.total.overall() == -12.0
+}
+
+test "an overall amount that peaks inside a gap is still caught" {
+  curve = Curve(series([(0, 2.0), (20, -5.0)]), max_gap: 10, reach: 10)
+  expect curve.when_reached(0, 20.0, :overall)?.tick == 10
+  expect curve.when_reached(0, 20.1, :overall) is none
+  expect curve.when_reached(0, -30.0, :overall)?.tick == 20
 }
 
 test "a window's estimates add up to its total's" (

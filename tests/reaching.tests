@@ -1,6 +1,6 @@
 import areas { Arrival, Curve, NotANumber, Reading, Total }
 import random
-import ./helpers { Sample, SampleTick, joined, sampled, series }
+import ./helpers { Sample, SampleReach, SampleTick, joined, sampled, series }
 
 test "an amount is reached at the first whole tick that has it" {
   curve = joined([(0, 2.0), (49, 2.0)])
@@ -70,6 +70,35 @@ test "the search agrees with trying every tick" (sample: Sample, from: SampleTic
 
     expected = ticks.map(count => Arrival { tick: start + count, total: totals[count] })
     expect curve.when_reached(start, target) == expected
+  }
+}
+
+test "the search for an overall amount agrees with trying every tick" (
+  sample: Sample,
+  reach: SampleReach,
+  from: SampleTick,
+  lower: Bool,
+) {
+  shift = if lower { 1.5 } else { 0.0 }
+  readings = sample.readings().map(reading => Reading { ..reading, rate: reading.rate - shift })
+  curve = Curve(
+    readings,
+    max_gap: 6,
+    jumps: sample.jumps(),
+    reach: reach,
+    decaying_tails: each(false, true),
+  )
+  start = from / 8 - 5
+  totals = List.filled_by(155, ticks => curve.total(start, start + ticks))
+  for target in totals.flat_map(total => [total.overall(), total.overall() * 1.01]) {
+    ticks = totals.find_where(total => if target < 0.0 {
+      total.overall() <= target
+    } else {
+      total.overall() >= target
+    })
+
+    expected = ticks.map(count => Arrival { tick: start + count, total: totals[count] })
+    expect curve.when_reached(start, target, :overall) == expected
   }
 }
 

@@ -28,6 +28,12 @@ test "a dose's whole tail is estimated" {
   expect whole.estimated_ticks == last_tick - 20
 }
 
+test "an amount is reached in a tail, unless the whole tail falls short" {
+  curve = with_tails(dose, 1 << 62, jumps: [0])
+  expect curve.when_reached(0, 1100.0, :overall)?.tick == 45
+  expect curve.when_reached(0, 1200.0, :overall) is none
+}
+
 test "without tails, a dose's last reading is held" {
   curve = Curve(series(dose), max_gap: 100, jumps: [0], reach: 1 << 62)
   expect curve.total(20, 30).estimated_amount == 200.0

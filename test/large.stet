@@ -55,4 +55,42 @@ fn main() {
   gaps = broken.gaps(0, last)
   check(gaps.count(gap => gap.reason is :jump) == jumps.size, "the jumps")
   check(gaps.sum(gap => gap.to - gap.from) == broken.total(0, last).uncovered, "the gaps")
+
+  check_estimates(readings, jumps)
+  check_tails()
+}
+
+// With no gap bridged, all of the wave is estimated, by two million held parts.
+fn check_estimates(readings: [Reading], jumps: [Tick]) {
+  last = readings[count - 1].tick
+  var started = Clock.monotonic()
+  curve = Curve(readings, max_gap: 0, jumps: jumps, reach: Int.max_value())
+  Console.print("fit with estimates: {Clock.monotonic() - started}")
+
+  started = Clock.monotonic()
+  total = curve.total(0, last)
+  listed = curve.estimates(0, last)
+  running = curve.running_totals(0, readings.map(reading => reading.tick))
+  arrival = curve.when_reached(0, total.overall(), :overall)
+  Console.print("each query with estimates: {Clock.monotonic() - started}")
+
+  check(total.amount == 0.0 and total.estimated_ticks == last, "the estimated ticks")
+  check(total.overall().is_near(exact_total(last), exact_total(last) * 1e-5), "the estimate")
+  check(listed.sum(estimate => estimate.to - estimate.from) == last, "the estimates")
+  check(running.last() == total and arrival?.tick == last, "the overall amount")
+}
+
+// A tail that lasts for ever takes no longer than a short one.
+fn check_tails() {
+  dose = [0, 1, 2].map(tick => Reading { tick, rate: 0.5.powi(tick) })
+  for reach in [100, Int.max_value()] {
+    curve = Curve(dose, max_gap: 1, jumps: [0], reach: reach, decaying_tails: true)
+    started = Clock.monotonic()
+    for at in 0..count / 10 {
+      check(curve.total(-at, (1 << 62) - 1).overall().is_near(1.0 / 2.0.ln(), 1e-12), "the tail")
+      check(curve.when_reached(-at, 1.44, :overall)?.tick == 10, "the moment in the tail")
+    }
+
+    Console.print("tails with a reach of {reach}: {Clock.monotonic() - started}")
+  }
 }

@@ -5,14 +5,15 @@ pub module
 must only panic explicitly
 
 import ./breaks { Jumps }
-import ./hole as holes { Direction, Hole }
-import ./reach { fill_holes }
+import ./hole as holes
+import ./reach as reaching { fill_holes, is_filled_at }
 import ./readings as input { first_tick, last_tick }
-import ./search { Carried, first_reaching, has_reached, reaches }
+import ./search { Carried, first_reaching, first_reaching_in_hole, has_reached, reaches }
 import ./stretch as stretches
 import ./timeline {
-  Contents, Span, contents, gaps_within, has_no_dip, has_runs_apart, is_nonnegative, is_one_span,
-  is_span_at, is_tiled, uncovered_ticks,
+  Contents, Span, amount_of, are_measured_alike, has_nonnegative_holes, is_estimate_in, is_one_part,
+  contents, gaps_within, has_no_dip, has_runs_apart, is_nonnegative, is_one_span, is_span_at,
+  is_tiled, uncovered_ticks,
 }
 
 part laws
@@ -54,16 +55,34 @@ fn Total.amount_on(self, basis: Basis) -> F64 {
   }
 }
 
-// Every tick of a window is counted once, as either covered or uncovered.
+// Every tick of a window is counted once, as either covered or uncovered, and only uncovered ones
+// are estimated.
 pub spec fn Total.accounts_for(self, from: Int, to: Int) -> Bool {
-  @covered >= 0 and @uncovered >= 0 and @covered + @uncovered == to - from
+  @covered >= 0
+    and @uncovered >= 0
+    and @covered + @uncovered == to - from
+    and 0 <= @estimated_ticks <= @uncovered
 }
 
 // The total is made of just the parts of the spans that are inside the window. This fixes every bit
 // of it, so any two totals that meet it are the same.
 spec fn Total.is_total_of(self, spans: [Span], from: Tick, to: Tick) -> Bool {
-  held = Contents { amount: @amount, error: @error, covered: @covered, uncovered: @uncovered }
-  identical(held, contents(spans, from, to))
+  identical(@held(), contents(spans, from, to))
+}
+
+spec fn Total.held(self) -> Contents {
+  Contents {
+    amount: @amount,
+    error: @error,
+    covered: @covered,
+    uncovered: @uncovered,
+    estimated_ticks: @estimated_ticks,
+    estimated_amount: @estimated_amount,
+  }
+}
+
+spec fn is_reached_by(held: Contents, amount: F64, basis: Basis) -> Bool {
+  reaches(if basis is :overall { held.amount + held.estimated_amount } else { held.amount }, amount)
 }
 
 // When an amount was reached, and the total up to then. If that has uncovered ticks, the real
@@ -114,10 +133,26 @@ pub fn Curve.new(
     has_runs_apart(result.spans, readings, readings.size, jumps, max_gap)
   }
 
+  claim if succeeds {
+    every at, span in result.spans {
+      is_filled_at(span, readings, at, jumps, max_gap, reach, decaying_tails)
+    }
+  }
+
+  // The reach and the tails have no say in what's measured.
+  claim if succeeds {
+    are_measured_alike(result.spans, timeline.lay_out(readings, Jumps(jumps), max_gap))
+  }
+
   marked = Jumps(jumps)
   input.validate(readings, marked)
   var spans = timeline.lay_out(readings, marked, max_gap)
-  fill_holes(edit spans, readings, marked, reach, decaying_tails)
+  spec laid_out = spans
+  fill_holes(edit spans, readings, marked, max_gap, reach, decaying_tails)
+  proof timeline.runs_stay_apart(spans, laid_out, readings, marked.ticks, max_gap)
+  proof reaching.only_the_set_of_jumps_matters(
+    spans, readings, marked.ticks, jumps, max_gap, reach, decaying_tails,
+  )
   Curve { spans }
 }
 
@@ -127,6 +162,7 @@ pub fn Curve.total(self, from: Tick, to: Tick) -> Total fails BackwardWindow {
   claim if succeeds { result.accounts_for(from, to) }
   claim if succeeds { result.is_total_of(@spans, from, to) }
   claim if succeeds and is_nonnegative(@spans, from, to) { not (result.amount < 0.0) }
+  claim if succeeds and has_nonnegative_holes(@spans) { not (result.estimated_amount < 0.0) }
 
   if to < from { fail BackwardWindow { from, to } }
 
@@ -136,6 +172,7 @@ pub fn Curve.total(self, from: Tick, to: Tick) -> Total fails BackwardWindow {
     invariant total.accounts_for(from, if at == 0 { from } else { min(to, spans[at - 1].to()) })
     invariant total.is_total_of(spans[..at], from, to)
     invariant if is_nonnegative(@spans, from, to) { not (total.amount < 0.0) }
+    invariant if has_nonnegative_holes(@spans) { not (total.estimated_amount < 0.0) }
 
     total.add(span, max(from, span.from()), min(to, span.to()))
   }
@@ -198,18 +235,18 @@ pub fn Curve.when_reached(self, from: Tick, amount: F64, basis: Basis = :measure
   claim if succeeds and result is some(arrival) {
     arrival.total.accounts_for(from, arrival.tick)
       and arrival.total.is_total_of(@spans, from, arrival.tick)
-      and reaches(arrival.total.amount_on(basis), amount)
+      and is_reached_by(arrival.total.held(), amount, basis)
   }
 
   // It hadn't been reached a tick earlier.
   claim if succeeds and result is some(arrival) and arrival.tick > from {
-    not @has_reached_at(from, arrival.tick - 1, amount)
+    not @has_reached_at(from, arrival.tick - 1, amount, basis)
   }
 
-  // If it's reached at some tick, the moment is found, and not in a later stretch.
+  // If it's reached at some tick, the moment is found, and not in a later stretch or estimate.
   claim if succeeds {
     every tick in from..=last_tick {
-      if @has_reached_at(from, tick, amount) {
+      if @has_reached_at(from, tick, amount, basis) {
         result is some(arrival)
           and (arrival.tick <= tick or is_one_span(@spans, tick, arrival.tick))
       }
@@ -225,9 +262,9 @@ pub fn Curve.when_reached(self, from: Tick, amount: F64, basis: Basis = :measure
   for at, span in spans {
     invariant total.accounts_for(from, if at == 0 { from } else { spans[at - 1].to() })
     invariant total.is_total_of(spans[..at], from, last_tick)
-      and not reaches(total.amount_on(basis), amount)
+      and not is_reached_by(total.held(), amount, basis)
     invariant every tick in from..=if at == 0 { from } else { spans[at - 1].to() } {
-      not @has_reached_at(from, tick, amount)
+      not @has_reached_at(from, tick, amount, basis)
     }
 
     start = max(from, span.from())
@@ -239,6 +276,10 @@ pub fn Curve.when_reached(self, from: Tick, amount: F64, basis: Basis = :measure
     }
 
     if total.search_span(span, start, amount, basis) is some(tick) {
+      prove every earlier in start..tick {
+        if is_one_part(span, earlier, tick) { is_one_span(@spans, earlier, tick) }
+      }
+
       total.add(span, start, tick)
       return Arrival { tick, total }
     }
@@ -249,8 +290,8 @@ pub fn Curve.when_reached(self, from: Tick, amount: F64, basis: Basis = :measure
   none
 }
 
-spec fn Curve.has_reached_at(self, from: Tick, tick: Tick, amount: F64) -> Bool {
-  reaches(contents(@spans, from, tick).amount, amount)
+spec fn Curve.has_reached_at(self, from: Tick, tick: Tick, amount: F64, basis: Basis) -> Bool {
+  is_reached_by(contents(@spans, from, tick), amount, basis)
 }
 
 // Returns the uncovered parts of a window in order, each with its reason.
@@ -280,17 +321,42 @@ pub fn Curve.gaps(self, from: Tick, to: Tick) -> List<Gap> fails BackwardWindow 
 // Returns the estimates for a window's uncovered time in order, each cut to the window.
 pub fn Curve.estimates(self, from: Tick, to: Tick) -> List<Estimate> fails BackwardWindow {
   claim fails == (to < from)
+  claim if succeeds { are_apart(result, from, to) }
+  claim if succeeds { adds_up_to(result, contents(@spans, from, to)) }
+  claim if succeeds {
+    every estimate in result {
+      any span in @spans { is_estimate_in(estimate, span, from, to) }
+    }
+  }
 
   if to < from { fail BackwardWindow { from, to } }
 
   var estimates = List<Estimate>()
-  for span in @spans_in(from, to) {
+  spans = @spans_in(from, to)
+  for at, span in spans {
+    invariant are_apart(estimates, from, if at == 0 { from } else { min(to, spans[at - 1].to()) })
+    invariant adds_up_to(estimates, contents(spans[..at], from, to))
+    invariant every estimate in estimates {
+      any other in @spans { is_estimate_in(estimate, other, from, to) }
+    }
+
     :uncovered(hole) = span else continue
     if hole.estimate(:forward, from, to) is some(estimate) { estimates.push(estimate) }
     if hole.estimate(:backward, from, to) is some(estimate) { estimates.push(estimate) }
   }
 
   estimates
+}
+
+// The estimates are in order and inside the window, and none is empty or overlaps another.
+spec fn are_apart(estimates: [Estimate], from: Int, to: Int) -> Bool {
+  (every estimate in estimates { from <= estimate.from < estimate.to <= to })
+    and every at in 1..estimates.size { estimates[at - 1].to <= estimates[at].from }
+}
+
+spec fn adds_up_to(estimates: [Estimate], held: Contents) -> Bool {
+  estimates.sum(estimate => estimate.to - estimate.from) == held.estimated_ticks
+    and identical(amount_of(estimates), held.estimated_amount)
 }
 
 // Returns the rule that was picked for the stretch that a tick is in, or none if it's uncovered.
@@ -312,6 +378,10 @@ fn Curve.spans_in(self, from: Tick, to: Tick) -> [Span] {
 
   claim result.size > 0 and result[0].from() <= from and to <= result[result.size - 1].to()
   claim every at in 1..result.size { result[at - 1].to() == result[at].from() }
+  claim every span in result {
+    any other in @spans { identical(span, other) }
+  }
+
   claim every span in result { from <= span.to() and span.from() <= to }
   claim every stop in from..=to {
     identical(contents(result, from, stop), contents(@spans, from, stop))
@@ -336,35 +406,81 @@ fn Curve.spans_in(self, from: Tick, to: Tick) -> [Span] {
 // the tick `from`, and that it falls short.
 fn Total.search_span(self, span: Span, from: Tick, target: F64, basis: Basis) -> Tick? {
   require span.from() <= from <= span.to()
+  proved require not is_reached_by(@held(), target, basis)
 
+  claim if result is some(tick) {
+    from < tick <= span.to()
+      and @reaches_in(span, from, tick, target, basis)
+      and not @reaches_in(span, from, tick - 1, target, basis)
+  }
+
+  claim every tick in from..=span.to() {
+    if @reaches_in(span, from, tick, target, basis) {
+      result is some(found) and (found <= tick or is_one_part(span, tick, found))
+    }
+  }
+
+  proof search.parts_join_alike(@amount, @estimated_amount, target)
   match span {
     :covered(stretch, _) => {
+      prove every tick in from..=span.to() {
+        reaches(@amount + stretch.area(from, tick) + 0.0, target)
+          == reaches(@amount + stretch.area(from, tick), target)
+      } by {
+        search.parts_join_alike(@amount + stretch.area(from, tick), 0.0, target)
+      }
+
       fixed = if basis is :overall { @estimated_amount } else { 0.0 }
       first_reaching(stretch, from, Carried { growing: @amount, fixed }, target)
     }
     :uncovered(hole) => {
       if basis is :measured { return none }
-      if @search_estimate(hole, :forward, from, target) is some(tick) { return tick }
+      prove every tick in from..=span.to() {
+        reaches(timeline.plus_hole(@estimated_amount, hole, from, tick) + @amount, target)
+          == reaches(@amount + timeline.plus_hole(@estimated_amount, hole, from, tick), target)
+      } by {
+        search.parts_join_alike(
+          @amount,
+          timeline.plus_hole(@estimated_amount, hole, from, tick),
+          target,
+        )
+      }
 
-      var later = self
-      later.add_estimate(hole.estimate(:forward, from, span.to()))
-      later.search_estimate(hole, :backward, from, target)
+      first_reaching_in_hole(
+        hole,
+        from,
+        Carried { growing: @estimated_amount, fixed: @amount },
+        target,
+      )
     }
   }
 }
 
-fn Total.search_estimate(self, hole: Hole, direction: Direction, from: Tick, target: F64) -> Tick? {
-  stretch = try hole.stretch(direction)
-  if from >= stretch.end.tick { return none }
+spec fn Total.reaches_in(
+  self,
+  span: Span,
+  from: Tick,
+  to: Tick,
+  target: F64,
+  basis: Basis,
+) -> Bool {
+  require span.from() <= from <= to <= span.to()
 
-  carried = Carried { growing: @estimated_amount, fixed: @amount }
-  first_reaching(stretch, max(from, stretch.start.tick), carried, target)
+  is_reached_by(timeline.with_part(@held(), span, from, to), target, basis)
 }
 
 // Adds the part of a span that lies between two of its ticks.
 fn Total.add(edit self, span: Span, from: Tick, to: Tick) {
   require span.from() <= from <= to <= span.to()
   proved require @covered >= 0 and @uncovered >= 0 and @covered + @uncovered <= from - first_tick
+  proved require 0 <= @estimated_ticks <= @uncovered
+
+  claim identical(@held(), timeline.with_part((old self).held(), span, from, to))
+  claim if span is :uncovered(hole)
+      and hole.is_nonnegative()
+      and not (old @estimated_amount < 0.0) {
+    not (@estimated_amount < 0.0)
+  }
 
   claim if is_nonnegative([span], from, to) and not (old @amount < 0.0) { not (@amount < 0.0) }
 
@@ -386,6 +502,10 @@ fn Total.add(edit self, span: Span, from: Tick, to: Tick) {
 }
 
 fn Total.add_estimate(edit self, part: Estimate?) {
+  proved require if part is some(estimate) {
+    estimate.from <= estimate.to and 0 <= @estimated_ticks <= estimate.from - first_tick
+  }
+
   estimate = part else return
   @estimated_ticks += estimate.to - estimate.from
   @estimated_amount += estimate.amount

@@ -27,10 +27,16 @@ fn Jumps.has_between(self, low: Tick, high: Tick) -> Bool {
 }
 
 pub fn Jumps.first_from(self, tick: Int) -> Tick? {
+  claim if result is some(first) { first >= tick and @ticks.has(first) }
+  claim every jump in @ticks { jump < tick or (result is some(first) and first <= jump) }
+
   @ticks.get(@ticks.partition_point(jump => jump < tick))
 }
 
 pub fn Jumps.last_before(self, tick: Tick) -> Tick? {
+  claim if result is some(last) { last < tick and @ticks.has(last) }
+  claim every jump in @ticks { jump >= tick or (result is some(last) and jump <= last) }
+
   @ticks.get(@ticks.partition_point(jump => jump < tick) - 1)
 }
 

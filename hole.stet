@@ -18,6 +18,8 @@ pub data Hole {
 // Returns a hole in which nothing is estimated.
 pub fn Hole.new(gap: Gap) -> Hole { Hole { gap, forward_to: gap.from, backward_from: gap.to } }
 
+pub spec fn Hole.is_nonnegative(self) -> Bool { @forward_rate >= 0.0 and @backward_rate >= 0.0 }
+
 pub type Direction = forward | backward
 
 pub type EstimateKind = held | decay
@@ -27,6 +29,8 @@ pub data Estimate { from: Tick, to: Tick, reading_tick: Tick, kind: EstimateKind
 
 // Returns the part of one of the hole's two estimates that's inside a window, unless it's empty.
 pub fn Hole.estimate(self, direction: Direction, from: Tick, to: Tick) -> Estimate? {
+  claim if @is_nonnegative() and result is some(estimate) { not (estimate.amount < 0.0) }
+
   stretch = try @stretch(direction)
   (start, end) = (max(from, stretch.start.tick), min(to, stretch.end.tick))
   if start >= end { return none }

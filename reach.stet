@@ -1,9 +1,84 @@
 // Decides how far each reading reaches into the uncovered time beside it.
-import ./breaks { Jumps, is_just_after_jump }
+import ./breaks { Jumps, is_just_after_jump, is_run, may_join }
 import ./decay { fit_tail }
 import ./hole { Hole }
-import ./readings { Reading }
-import ./timeline { Gap, Span }
+import ./readings { Reading, Tick }
+import ./timeline { Gap, Span, are_measured_alike, is_measured_alike, has_runs_apart, is_span_at }
+
+part proofs/reach
+
+// If the span that ends at the reading at an index is uncovered, it has just the estimates that the
+// readings at its ends should give it.
+pub spec fn is_filled_at(
+  span: Span,
+  readings: [Reading],
+  at: Int,
+  jumps: [Tick],
+  max_gap: Int,
+  reach: Int,
+  decaying_tails: Bool,
+) -> Bool {
+  require 0 <= at <= readings.size
+
+  :uncovered(hole) = span else return true
+  goes_forward = at > 0 and (not decaying_tails or has_tail(readings, at, jumps, max_gap))
+  goes_backward = at < readings.size
+    and (not jumps.has(readings[at].tick) or readings.get(at + 1)?.tick == readings[at].tick)
+  (if goes_forward {
+    is_forward_end(hole.forward_to, hole.gap, jumps, reach)
+  } else {
+    hole.forward_to == hole.gap.from
+  })
+    and (if goes_backward {
+      is_backward_end(hole.backward_from, hole.gap, jumps, reach)
+    } else {
+      hole.backward_from == hole.gap.to
+    })
+    and (hole.forward_to == hole.gap.from
+      or (identical(hole.forward_rate, readings[at - 1].rate)
+        and identical(
+          hole.tail_fall,
+          if decaying_tails {
+            fit_tail(
+              readings[at - 3],
+              readings[at - 2],
+              readings[at - 1],
+              hole.forward_to - hole.gap.from,
+            )
+          } else {
+            none
+          },
+        )
+        and (hole.tail_fall is not none) == decaying_tails))
+    and (hole.backward_from == hole.gap.to or identical(hole.backward_rate, readings[at].rate))
+}
+
+// The three readings before an index are in one run, and are dying away.
+spec fn has_tail(readings: [Reading], at: Int, jumps: [Tick], max_gap: Int) -> Bool {
+  require at <= readings.size
+
+  if at < 3 { return false }
+  (a, b, c) = (readings[at - 3].rate, readings[at - 2].rate, readings[at - 1].rate)
+  may_join(readings, at - 2, jumps, max_gap)
+    and may_join(readings, at - 1, jumps, max_gap)
+    and (a > b > c > 0.0 or a < b < c < 0.0)
+}
+
+// An estimate from a gap's start passes neither the reach, a jump nor the middle of an overlong
+// gap, and stops only at one of those or at the gap's end.
+spec fn is_forward_end(end: Tick, gap: Gap, jumps: [Tick], reach: Int) -> Bool {
+  limit = if gap.reason is :too_long { gap.to - (gap.to - gap.from) / 2 } else { gap.to }
+  end <= min(gap.from + reach, limit)
+    and (every jump in jumps { not (gap.from < jump < end) })
+    and (end == min(gap.from + reach, limit) or (end > gap.from and jumps.has(end)))
+}
+
+spec fn is_backward_end(end: Tick, gap: Gap, jumps: [Tick], reach: Int) -> Bool {
+  limit = if gap.reason is :too_long { gap.to - (gap.to - gap.from) / 2 } else { gap.from }
+  end >= max(gap.to - reach, limit)
+    and (every jump in jumps { not (end < jump < gap.to) })
+    and (end == max(gap.to - reach, limit) or (end < gap.to and jumps.has(end)))
+}
 
 // Adds estimates to the uncovered spans, given the span that ends at each reading and then the one
 // that follows the last.
@@ -11,23 +86,48 @@ pub fn fill_holes(
   edit spans: List<Span>,
   readings: [Reading],
   jumps: Jumps,
+  max_gap: Int,
   reach: Int,
   decaying_tails: Bool,
 ) {
   require spans.size == readings.size + 1, reach >= 0
+  proved require every at, span in spans { is_span_at(span, readings, at, jumps.ticks, max_gap) }
+  proved require timeline.has_no_estimates(spans)
+
+  claim are_measured_alike(spans, old spans)
+  claim every at, span in spans { is_span_at(span, readings, at, jumps.ticks, max_gap) }
+  claim every at, span in spans {
+    is_filled_at(span, readings, at, jumps.ticks, max_gap, reach, decaying_tails)
+  }
 
   if reach == 0 { return }
   for at in 0..spans.size {
+    invariant are_measured_alike(spans, old spans)
+    invariant every done in 0..at {
+      is_filled_at(spans[done], readings, done, jumps.ticks, max_gap, reach, decaying_tails)
+    }
+
     :uncovered(hole) = spans[at] else continue
-    var filled = hold_readings(hole.gap, readings, at, jumps, reach)
+    var filled = hold_readings(hole.gap, readings, at, jumps, max_gap, reach)
     if decaying_tails { filled = with_tail(filled, spans[..at]) }
     spans[at] = :uncovered(filled)
   }
 }
 
 // Fills the gap that ends at the reading at an index, or that follows the last.
-fn hold_readings(gap: Gap, readings: [Reading], at: Int, jumps: Jumps, reach: Int) -> Hole {
+fn hold_readings(
+  gap: Gap,
+  readings: [Reading],
+  at: Int,
+  jumps: Jumps,
+  max_gap: Int,
+  reach: Int,
+) -> Hole {
   require 0 <= at <= readings.size, reach >= 0
+  proved require is_span_at(:uncovered(Hole(gap)), readings, at, jumps.ticks, max_gap)
+
+  claim result.gap == gap
+  claim is_filled_at(:uncovered(result), readings, at, jumps.ticks, max_gap, reach, false)
 
   var hole = Hole(gap)
   if at > 0 {

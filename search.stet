@@ -1,7 +1,9 @@
 // Finds the tick within a stretch at which a running total gets to a target.
 import ./bisection { bisect }
+import ./hole { Direction, Estimate, Hole }
 import ./readings { Tick }
 import ./stretch { Stretch, is_part_of }
+import ./timeline { is_one_part, plus, plus_hole }
 
 // A total starts at zero, so it rises to a positive target and falls to a negative one.
 pub spec fn reaches(total: F64, target: F64) -> Bool {
@@ -68,10 +70,78 @@ pub fn first_reaching(stretch: Stretch, from: Tick, carried: Carried, target: F6
   none
 }
 
+// Does the same for a hole, in which only the estimates add to the total.
+pub fn first_reaching_in_hole(hole: Hole, from: Tick, carried: Carried, target: F64) -> Tick? {
+  require hole.gap.from <= from <= hole.gap.to
+  proved require not reaches(carried.sum(), target)
+
+  claim if result is some(tick) {
+    from < tick <= hole.gap.to
+      and reaches_in(hole, from, tick, carried, target)
+      and not reaches_in(hole, from, tick - 1, carried, target)
+  }
+
+  claim every tick in from..=hole.gap.to {
+    if reaches_in(hole, from, tick, carried, target) {
+      result is some(found) and (found <= tick or is_one_part(:uncovered(hole), tick, found))
+    }
+  }
+
+  if first_reaching_in_estimate(hole, :forward, from, carried, target) is some(tick) { return tick }
+
+  var later = carried
+  if hole.estimate(:forward, from, hole.gap.to) is some(estimate) {
+    later.growing += estimate.amount
+  }
+
+  first_reaching_in_estimate(hole, :backward, from, later, target)
+}
+
+fn first_reaching_in_estimate(
+  hole: Hole,
+  direction: Direction,
+  from: Tick,
+  carried: Carried,
+  target: F64,
+) -> Tick? {
+  proved require not reaches(carried.sum(), target)
+
+  claim if result is some(tick) {
+    hole.stretch(direction) is some(stretch)
+      and max(from, stretch.start.tick) < tick <= stretch.end.tick
+      and reaches_with(carried, hole.estimate(direction, from, tick), target)
+      and not reaches_with(carried, hole.estimate(direction, from, tick - 1), target)
+  }
+
+  claim if result is none {
+    every tick in from..=hole.gap.to {
+      not reaches_with(carried, hole.estimate(direction, from, tick), target)
+    }
+  }
+
+  stretch = try hole.stretch(direction)
+  if from >= stretch.end.tick { return none }
+  first_reaching(stretch, max(from, stretch.start.tick), carried, target)
+}
+
+spec fn reaches_with(carried: Carried, part: Estimate?, target: F64) -> Bool {
+  reaches(plus(carried.growing, part) + carried.fixed, target)
+}
+
+spec fn reaches_in(hole: Hole, from: Tick, to: Tick, carried: Carried, target: F64) -> Bool {
+  reaches(plus_hole(carried.growing, hole, from, to) + carried.fixed, target)
+}
+
 proof fn part_falls_short(carried: Carried, part: F64, whole: F64, target: F64) {
   claim if is_part_of(part, whole)
       and not reaches(carried.sum(), target)
       and not reaches(carried.plus(whole), target) {
     not reaches(carried.plus(part), target)
   }
+}
+
+// A search may join a total's two parts in either order, or add a part that's zero.
+pub proof fn parts_join_alike(measured: F64, estimated: F64, target: F64) {
+  claim reaches(estimated + measured, target) == reaches(measured + estimated, target)
+  claim reaches(measured + 0.0, target) == reaches(measured, target)
 }

@@ -1,7 +1,7 @@
 // Divides all of time into spans, each of which is either covered by a stretch or uncovered.
 import ./breaks { Jumps, Reason, break_before, is_run, is_unbroken, may_join, reason_at }
 import ./fit { fit_stretch }
-import ./hole { Hole }
+import ./hole { Estimate, Hole }
 import ./readings { Reading, Tick, first_tick, last_tick }
 import ./stretch { Stretch }
 import ./thinning { estimate_error }
@@ -35,8 +35,24 @@ pub spec fn uncovered_ticks(spans: [Span], from: Int, to: Int) -> Int {
   spans.sum(span => if span is :uncovered(_) { overlap(span, from, to) } else { 0 })
 }
 
+pub spec fn estimated_ticks(spans: [Span], from: Tick, to: Tick) -> Int {
+  spans.sum(span => if span is :uncovered(hole) { ticks_in_hole(hole, from, to) } else { 0 })
+}
+
+spec fn ticks_in_hole(hole: Hole, from: Tick, to: Tick) -> Int {
+  max(0, min(to, hole.forward_to) - max(from, hole.gap.from))
+    + max(0, min(to, hole.gap.to) - max(from, hole.backward_from))
+}
+
 // All that a total says about a window.
-pub spec data Contents { amount: F64, error: F64, covered: Int, uncovered: Int }
+pub spec data Contents {
+  amount: F64,
+  error: F64,
+  covered: Int,
+  uncovered: Int,
+  estimated_ticks: Int,
+  estimated_amount: F64,
+}
 
 pub spec fn contents(spans: [Span], from: Tick, to: Tick) -> Contents {
   Contents {
@@ -44,6 +60,8 @@ pub spec fn contents(spans: [Span], from: Tick, to: Tick) -> Contents {
     error: error_within(spans, from, to),
     covered: covered_ticks(spans, from, to),
     uncovered: uncovered_ticks(spans, from, to),
+    estimated_ticks: estimated_ticks(spans, from, to),
+    estimated_amount: estimated_within(spans, from, to),
   }
 }
 
@@ -70,6 +88,34 @@ pub spec fn error_within(spans: [Span], from: Tick, to: Tick) -> F64 {
   }
 }
 
+// Adds up the parts of the estimates that are inside a window, in the same order.
+pub spec fn estimated_within(spans: [Span], from: Tick, to: Tick) -> F64 {
+  last = spans.last() else return 0.0
+  before = estimated_within(spans[..spans.size - 1], from, to)
+  if last is :uncovered(hole) { plus_hole(before, hole, from, to) } else { before }
+}
+
+pub spec fn plus_hole(before: F64, hole: Hole, from: Tick, to: Tick) -> F64 {
+  plus(plus(before, hole.estimate(:forward, from, to)), hole.estimate(:backward, from, to))
+}
+
+pub spec fn plus(before: F64, part: Estimate?) -> F64 {
+  if part is some(estimate) { before + estimate.amount } else { before }
+}
+
+// Adds up a list of estimates, from the first on.
+pub spec fn amount_of(estimates: [Estimate]) -> F64 {
+  last = estimates.last() else return 0.0
+  amount_of(estimates[..estimates.size - 1]) + last.amount
+}
+
+// The estimate is the part of one of a span's two that's inside a window.
+pub spec fn is_estimate_in(estimate: Estimate, span: Span, from: Tick, to: Tick) -> Bool {
+  span is :uncovered(hole)
+    and (identical(hole.estimate(:forward, from, to), estimate)
+      or identical(hole.estimate(:backward, from, to), estimate))
+}
+
 // Returns the parts of the uncovered spans that are inside a window, in order.
 pub spec fn gaps_within(spans: [Span], from: Tick, to: Tick) -> [Gap] {
   spans.flat_map(span => gap_within(span, from, to))
@@ -92,9 +138,38 @@ pub spec fn is_nonnegative(spans: [Span], from: Int, to: Int) -> Bool {
   }
 }
 
-// No reading lies from one tick up to just before a later one.
+// Nothing is estimated from a negative reading.
+pub spec fn has_nonnegative_holes(spans: [Span]) -> Bool {
+  every span in spans {
+    if span is :uncovered(hole) { hole.is_nonnegative() }
+  }
+}
+
+// No reading, and no end of an estimate, lies from one tick up to just before a later one.
 pub spec fn is_one_span(spans: [Span], from: Int, to: Int) -> Bool {
-  any span in spans { span.from() < from and to <= span.to() }
+  any span in spans { is_one_part(span, from, to) }
+}
+
+pub spec fn is_one_part(span: Span, from: Int, to: Int) -> Bool {
+  match span {
+    :covered(_, _) => span.from() < from and to <= span.to()
+    :uncovered(hole) => {
+      (span.from() < from and to <= hole.forward_to)
+        or (hole.backward_from < from and to <= span.to())
+    }
+  }
+}
+
+// The spans differ in nothing but their estimates.
+pub spec fn are_measured_alike(spans: [Span], others: [Span]) -> Bool {
+  spans.size == others.size and every at, span in spans { is_measured_alike(span, others[at]) }
+}
+
+pub spec fn is_measured_alike(span: Span, other: Span) -> Bool {
+  match span {
+    :covered(_, _) => identical(span, other)
+    :uncovered(hole) => other is :uncovered(other_hole) and hole.gap == other_hole.gap
+  }
 }
 
 spec fn overlap(span: Span, from: Int, to: Int) -> Int {
@@ -107,6 +182,12 @@ pub spec fn is_tiled(spans: [Span]) -> Bool {
     and spans[0].from() == first_tick
     and spans[spans.size - 1].to() == last_tick
     and every at in 1..spans.size { spans[at - 1].to() == spans[at].from() }
+}
+
+pub spec fn has_no_estimates(spans: [Span]) -> Bool {
+  every span in spans {
+    if span is :uncovered(hole) { identical(hole, Hole(hole.gap)) }
+  }
 }
 
 pub spec fn has_no_dip(spans: [Span]) -> Bool {
@@ -166,6 +247,7 @@ pub fn lay_out(readings: [Reading], jumps: Jumps, max_gap: Int) -> List<Span> {
 
   claim before add_run(_, run) { is_unbroken(run, jumps.ticks, max_gap) }
   claim result.size == readings.size + 1 and is_tiled(result) and has_no_dip(result)
+  claim has_no_estimates(result)
   claim every at, span in result { is_span_at(span, readings, at, jumps.ticks, max_gap) }
   claim has_runs_apart(result, readings, readings.size, jumps.ticks, max_gap)
 
@@ -177,6 +259,7 @@ pub fn lay_out(readings: [Reading], jumps: Jumps, max_gap: Int) -> List<Span> {
     invariant 0 <= run_start < at and spans.size == run_start + 1 and has_no_dip(spans)
     invariant every done, span in spans { is_span_at(span, readings, done, jumps.ticks, max_gap) }
     invariant every joined in run_start + 1..at { may_join(readings, joined, jumps.ticks, max_gap) }
+    invariant has_no_estimates(spans)
     invariant run_start == 0 or not may_join(readings, run_start, jumps.ticks, max_gap)
     invariant has_runs_apart(spans, readings, run_start, jumps.ticks, max_gap)
 

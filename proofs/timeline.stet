@@ -44,13 +44,19 @@ pub spec fn with_part(before: Contents, span: Span, from: Tick, to: Tick) -> Con
   require span.from() <= from <= to <= span.to()
 
   if from == to { return before }
-  :covered(stretch, error) = span
-    else return Contents { ..before, uncovered: before.uncovered + to - from }
-  Contents {
-    amount: before.amount + stretch.area(from, to),
-    error: before.error + error * (F64(to - from) / stretch.width()),
-    covered: before.covered + to - from,
-    uncovered: before.uncovered,
+  match span {
+    :covered(stretch, error) => Contents {
+      ..before,
+      amount: before.amount + stretch.area(from, to),
+      error: before.error + error * (F64(to - from) / stretch.width()),
+      covered: before.covered + to - from,
+    }
+    :uncovered(hole) => Contents {
+      ..before,
+      uncovered: before.uncovered + to - from,
+      estimated_ticks: before.estimated_ticks + ticks_in_hole(hole, from, to),
+      estimated_amount: plus_hole(before.estimated_amount, hole, from, to),
+    }
   }
 }
 
@@ -67,4 +73,33 @@ pub proof fn stops_in(spans: [Span], at: Int, from: Tick, to: Tick) {
 
   ended_spans_are_whole(spans[..at], from, to)
   other_spans_add_nothing(spans, 0, at + 1, from, to)  // This rules out the later spans.
+}
+
+pub proof fn runs_stay_apart(
+  spans: [Span],
+  others: [Span],
+  readings: [Reading],
+  jumps: [Tick],
+  max_gap: Int,
+) {
+  require are_measured_alike(spans, others),
+    has_runs_apart(others, readings, readings.size, jumps, max_gap)
+
+  claim has_runs_apart(spans, readings, readings.size, jumps, max_gap)
+
+  prove every start in 0..readings.size {
+    every end in start + 1..=readings.size {
+      if is_fitted(others[start + 1..end], readings[start..end]) {
+        is_fitted(spans[start + 1..end], readings[start..end])
+      }
+    }
+  } by {
+    fit_is_kept(spans[start + 1..end], others[start + 1..end], readings[start..end])
+  }
+}
+
+proof fn fit_is_kept(spans: [Span], others: [Span], run: [Reading]) {
+  require are_measured_alike(spans, others)
+
+  claim if is_fitted(others, run) { is_fitted(spans, run) }
 }

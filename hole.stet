@@ -18,7 +18,11 @@ pub data Hole {
 // Returns a hole in which nothing is estimated.
 pub fn Hole.new(gap: Gap) -> Hole { Hole { gap, forward_to: gap.from, backward_from: gap.to } }
 
-pub spec fn Hole.is_nonnegative(self) -> Bool { @forward_rate >= 0.0 and @backward_rate >= 0.0 }
+// Nothing is estimated from a negative reading.
+pub spec fn Hole.is_nonnegative(self) -> Bool {
+  (@forward_to == @gap.from or @forward_rate >= 0.0)
+    and (@backward_from == @gap.to or @backward_rate >= 0.0)
+}
 
 pub type Direction = forward | backward
 

@@ -138,7 +138,6 @@ pub spec fn is_nonnegative(spans: [Span], from: Int, to: Int) -> Bool {
   }
 }
 
-// Nothing is estimated from a negative reading.
 pub spec fn has_nonnegative_holes(spans: [Span]) -> Bool {
   every span in spans {
     if span is :uncovered(hole) { hole.is_nonnegative() }

@@ -103,3 +103,29 @@ proof fn fit_is_kept(spans: [Span], others: [Span], run: [Reading]) {
 
   claim if is_fitted(others, run) { is_fitted(spans, run) }
 }
+
+pub proof fn measures_are_kept(spans: [Span], others: [Span], from: Tick, to: Tick) {
+  require are_measured_alike(spans, others)
+
+  claim identical(amount_within(spans, from, to), amount_within(others, from, to))
+  claim identical(error_within(spans, from, to), error_within(others, from, to))
+  claim covered_ticks(spans, from, to) == covered_ticks(others, from, to)
+  claim uncovered_ticks(spans, from, to) == uncovered_ticks(others, from, to)
+  claim gaps_within(spans, from, to) == gaps_within(others, from, to)
+
+  if spans.size > 0 {
+    measures_are_kept(spans[..spans.size - 1], others[..others.size - 1], from, to)
+  }
+}
+
+pub proof fn empty_holes_add_nothing(spans: [Span], from: Tick, to: Tick) {
+  require every span in spans {
+    if span is :uncovered(hole) {
+      hole.forward_to == span.from() and hole.backward_from == span.to()
+    }
+  }
+
+  claim estimated_ticks(spans, from, to) == 0 and identical(estimated_within(spans, from, to), 0.0)
+
+  if spans.size > 0 { empty_holes_add_nothing(spans[..spans.size - 1], from, to) }
+}

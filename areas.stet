@@ -147,9 +147,7 @@ pub fn Curve.new(
   marked = Jumps(jumps)
   input.validate(readings, marked)
   var spans = timeline.lay_out(readings, marked, max_gap)
-  spec laid_out = spans
   fill_holes(edit spans, readings, marked, max_gap, reach, decaying_tails)
-  proof timeline.runs_stay_apart(spans, laid_out, readings, marked.ticks, max_gap)
   proof reaching.only_the_set_of_jumps_matters(
     spans, readings, marked.ticks, jumps, max_gap, reach, decaying_tails,
   )
@@ -174,6 +172,7 @@ pub fn Curve.total(self, from: Tick, to: Tick) -> Total fails BackwardWindow {
     invariant if is_nonnegative(@spans, from, to) { not (total.amount < 0.0) }
     invariant if has_nonnegative_holes(@spans) { not (total.estimated_amount < 0.0) }
 
+    proof timeline.adds_next_span(spans, at, from, to)  // This keeps the proof quick.
     total.add(span, max(from, span.from()), min(to, span.to()))
   }
 
@@ -211,6 +210,7 @@ pub fn Curve.running_totals(self, from: Tick, ticks: [Tick]) -> List<Total> fail
       invariant finished.is_total_of(spans[..at], from, last_tick)
       decreases spans.size - at
 
+      proof timeline.adds_next_span(spans, at, from, last_tick)  // This keeps the proof quick.
       finished.add(spans[at], max(from, spans[at].from()), spans[at].to())
       at += 1
     }
@@ -340,6 +340,7 @@ pub fn Curve.estimates(self, from: Tick, to: Tick) -> List<Estimate> fails Backw
       any other in @spans { is_estimate_in(estimate, other, from, to) }
     }
 
+    proof timeline.adds_next_span(spans, at, from, to)  // This keeps the proof quick.
     :uncovered(hole) = span else continue
     if hole.estimate(:forward, from, to) is some(estimate) { estimates.push(estimate) }
     if hole.estimate(:backward, from, to) is some(estimate) { estimates.push(estimate) }
@@ -426,8 +427,6 @@ fn Total.search_span(self, span: Span, from: Tick, target: F64, basis: Basis) ->
       prove every tick in from..=span.to() {
         reaches(@amount + stretch.area(from, tick) + 0.0, target)
           == reaches(@amount + stretch.area(from, tick), target)
-      } by {
-        search.parts_join_alike(@amount + stretch.area(from, tick), 0.0, target)
       }
 
       fixed = if basis is :overall { @estimated_amount } else { 0.0 }
@@ -435,16 +434,6 @@ fn Total.search_span(self, span: Span, from: Tick, target: F64, basis: Basis) ->
     }
     :uncovered(hole) => {
       if basis is :measured { return none }
-      prove every tick in from..=span.to() {
-        reaches(timeline.plus_hole(@estimated_amount, hole, from, tick) + @amount, target)
-          == reaches(@amount + timeline.plus_hole(@estimated_amount, hole, from, tick), target)
-      } by {
-        search.parts_join_alike(
-          @amount,
-          timeline.plus_hole(@estimated_amount, hole, from, tick),
-          target,
-        )
-      }
 
       first_reaching_in_hole(
         hole,

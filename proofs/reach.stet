@@ -28,16 +28,9 @@ pub proof fn only_the_set_of_jumps_matters(
 
   claim every at, span in spans {
     is_filled_at(span, readings, at, others, max_gap, reach, decaying_tails)
-  } by {
-    span_is_alike(span, readings, at, jumps, others, max_gap, reach, decaying_tails)
   }
 
   joins_are_alike(readings, jumps, others, max_gap)
-  prove every start in 0..readings.size {
-    every end in start + 1..=readings.size {
-      is_run(readings, start, end, jumps, max_gap) == is_run(readings, start, end, others, max_gap)
-    }
-  }
 }
 
 proof fn joins_are_alike(readings: [Reading], jumps: [Tick], others: [Tick], max_gap: Int) {
@@ -64,6 +57,4 @@ proof fn span_is_alike(
 
   claim is_span_at(span, readings, at, others, max_gap)
   claim is_filled_at(span, readings, at, others, max_gap, reach, decaying_tails)
-
-  joins_are_alike(readings, jumps, others, max_gap)
 }

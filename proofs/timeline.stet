@@ -75,35 +75,6 @@ pub proof fn stops_in(spans: [Span], at: Int, from: Tick, to: Tick) {
   other_spans_add_nothing(spans, 0, at + 1, from, to)  // This rules out the later spans.
 }
 
-pub proof fn runs_stay_apart(
-  spans: [Span],
-  others: [Span],
-  readings: [Reading],
-  jumps: [Tick],
-  max_gap: Int,
-) {
-  require are_measured_alike(spans, others),
-    has_runs_apart(others, readings, readings.size, jumps, max_gap)
-
-  claim has_runs_apart(spans, readings, readings.size, jumps, max_gap)
-
-  prove every start in 0..readings.size {
-    every end in start + 1..=readings.size {
-      if is_fitted(others[start + 1..end], readings[start..end]) {
-        is_fitted(spans[start + 1..end], readings[start..end])
-      }
-    }
-  } by {
-    fit_is_kept(spans[start + 1..end], others[start + 1..end], readings[start..end])
-  }
-}
-
-proof fn fit_is_kept(spans: [Span], others: [Span], run: [Reading]) {
-  require are_measured_alike(spans, others)
-
-  claim if is_fitted(others, run) { is_fitted(spans, run) }
-}
-
 pub proof fn measures_are_kept(spans: [Span], others: [Span], from: Tick, to: Tick) {
   require are_measured_alike(spans, others)
 
@@ -128,4 +99,19 @@ pub proof fn empty_holes_add_nothing(spans: [Span], from: Tick, to: Tick) {
   claim estimated_ticks(spans, from, to) == 0 and identical(estimated_within(spans, from, to), 0.0)
 
   if spans.size > 0 { empty_holes_add_nothing(spans[..spans.size - 1], from, to) }
+}
+
+// A window holds what it does in the spans before an index, and then its part of the span there.
+pub proof fn adds_next_span(spans: [Span], at: Int, from: Tick, to: Tick) {
+  require 0 <= at < spans.size, from <= to, from <= spans[at].to(), spans[at].from() <= to
+
+  claim identical(
+    contents(spans[..at + 1], from, to),
+    with_part(
+      contents(spans[..at], from, to),
+      spans[at],
+      max(from, spans[at].from()),
+      min(to, spans[at].to()),
+    ),
+  )
 }

@@ -11,9 +11,9 @@ import ./readings as input { first_tick, last_tick }
 import ./search { Carried, first_reaching, first_reaching_in_hole, has_reached, reaches }
 import ./stretch as stretches
 import ./timeline {
-  Contents, Span, amount_of, are_measured_alike, has_nonnegative_holes, is_estimate_in, is_one_part,
-  contents, gaps_within, has_no_dip, has_runs_apart, is_nonnegative, is_one_span, is_span_at,
-  is_tiled, uncovered_ticks,
+  Contents, Span, amount_of, are_measured_alike, contents, gaps_within, has_no_dip,
+  has_nonnegative_holes, has_runs_apart, is_estimate_in, is_nonnegative, is_one_part, is_one_span,
+  is_span_at, is_tiled, uncovered_ticks,
 }
 
 part laws
@@ -435,12 +435,8 @@ fn Total.search_span(self, span: Span, from: Tick, target: F64, basis: Basis) ->
     :uncovered(hole) => {
       if basis is :measured { return none }
 
-      first_reaching_in_hole(
-        hole,
-        from,
-        Carried { growing: @estimated_amount, fixed: @amount },
-        target,
-      )
+      carried = Carried { growing: @estimated_amount, fixed: @amount }
+      first_reaching_in_hole(hole, from, carried, target)
     }
   }
 }

@@ -1,9 +1,9 @@
 // Decides how far each reading reaches into the uncovered time beside it.
-import ./breaks { Jumps, is_just_after_jump, is_run, may_join }
+import ./breaks { Jumps, is_just_after_jump, may_join }
 import ./decay { fit_tail }
 import ./hole { Hole }
 import ./readings { Reading, Tick }
-import ./timeline { Gap, Span, are_measured_alike, is_measured_alike, has_runs_apart, is_span_at }
+import ./timeline { Gap, Span, are_measured_alike, has_runs_apart, is_span_at }
 
 part proofs/reach
 
@@ -24,33 +24,25 @@ pub spec fn is_filled_at(
   goes_forward = at > 0 and (not decaying_tails or has_tail(readings, at, jumps, max_gap))
   goes_backward = at < readings.size
     and (not jumps.has(readings[at].tick) or readings.get(at + 1)?.tick == readings[at].tick)
-  (if goes_forward {
-    is_forward_end(hole.forward_to, hole.gap, jumps, reach)
-  } else {
-    hole.forward_to == hole.gap.from
-  })
-    and (if goes_backward {
-      is_backward_end(hole.backward_from, hole.gap, jumps, reach)
-    } else {
-      hole.backward_from == hole.gap.to
-    })
-    and (hole.forward_to == hole.gap.from
-      or (identical(hole.forward_rate, readings[at - 1].rate)
-        and identical(
-          hole.tail_fall,
-          if decaying_tails {
-            fit_tail(
-              readings[at - 3],
-              readings[at - 2],
-              readings[at - 1],
-              hole.forward_to - hole.gap.from,
-            )
-          } else {
-            none
-          },
-        )
-        and (hole.tail_fall is not none) == decaying_tails))
+  is_forward_end(hole.forward_to, hole.gap, jumps, if goes_forward { reach } else { 0 })
+    and is_backward_end(hole.backward_from, hole.gap, jumps, if goes_backward { reach } else { 0 })
+    and (hole.forward_to == hole.gap.from or carries_on(hole, readings, at, decaying_tails))
     and (hole.backward_from == hole.gap.to or identical(hole.backward_rate, readings[at].rate))
+}
+
+// A hole's forward estimate holds the reading before an index, or is the tail of the three there.
+spec fn carries_on(hole: Hole, readings: [Reading], at: Int, decaying_tails: Bool) -> Bool {
+  require (if decaying_tails { 3 } else { 1 }) <= at <= readings.size
+
+  if not identical(hole.forward_rate, readings[at - 1].rate) { return false }
+  if not decaying_tails { return hole.tail_fall is none }
+
+  ticks = hole.forward_to - hole.gap.from
+  hole.tail_fall is not none
+    and identical(
+      hole.tail_fall,
+      fit_tail(readings[at - 3], readings[at - 2], readings[at - 1], ticks),
+    )
 }
 
 // The three readings before an index are in one run, and are dying away.
@@ -81,7 +73,7 @@ spec fn is_backward_end(end: Tick, gap: Gap, jumps: [Tick], reach: Int) -> Bool 
 }
 
 // Adds estimates to the uncovered spans, given the span that ends at each reading and then the one
-// that follows the last.
+// that follows the last. Only the claims need `max_gap`.
 pub fn fill_holes(
   edit spans: List<Span>,
   readings: [Reading],

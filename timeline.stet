@@ -164,7 +164,7 @@ pub spec fn are_measured_alike(spans: [Span], others: [Span]) -> Bool {
   spans.size == others.size and every at, span in spans { is_measured_alike(span, others[at]) }
 }
 
-pub spec fn is_measured_alike(span: Span, other: Span) -> Bool {
+spec fn is_measured_alike(span: Span, other: Span) -> Bool {
   match span {
     :covered(_, _) => identical(span, other)
     :uncovered(hole) => other is :uncovered(other_hole) and hole.gap == other_hole.gap

@@ -35,9 +35,10 @@ None.
 - A window that takes part of a stretch gets that share of the stretch's estimated error.
 - Amounts are compared exactly, with no tolerance, so ten stretches of 0.1 don't reach 1.
 - An amount is reached only at a whole tick, so a total that passes it and comes back between two ticks hasn't reached it. An amount of zero is reached at once.
-- Within one stretch, rounding in a total's last digits may decide which tick is the first to reach an amount. That happens where a tick adds next to nothing: in an hour's stretch of nanoseconds, a moment was seen 30 microseconds late.
+- Within one stretch or estimate, rounding in a total's last digits may decide which tick is the first to reach an amount. That happens where a tick adds next to nothing: in an hour's stretch of nanoseconds, a moment was seen 30 microseconds late.
 - An overlong gap is split at the middle whenever its reason is `:too_long`. That includes one with a jump at its start, or with a pair at its end, since both of its readings reach into it.
 - A backward estimate stops at the middle of an overlong gap even if the run before it has no tail to fill the other half.
 - A reading of zero is held like any other, so its ticks are estimated and listed, with an amount of 0.
 - A tail's "strictly falling" is exact, with no allowance for rounding. Three readings that barely fall give a tail that's all but steady.
 - A tail is estimated for its whole reach, even after its rate has shrunk to nothing.
+- A pattern that takes a `Total` apart has to name its two estimated fields too, or end with `..`. Printing a whole `Total` shows them.

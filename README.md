@@ -1,6 +1,6 @@
 # areas
 
-A Stet package that turns readings of a rate, taken at uneven moments, into totals. It gives the total of any window with an estimate of its error, running totals, the time that the readings don't cover, and the moment that an amount is reached.
+A Stet package that turns readings of a rate, taken at uneven moments, into totals. It gives the total of any window with an estimate of its error, running totals, the time that the readings don't cover, estimates of what that time held, and the moment that an amount is reached.
 
 Add it with `stet add PATH_TO_THIS_FOLDER meters/areas`.
 
@@ -29,15 +29,16 @@ demo/main.stet is a longer program, with a jump, a decay and a running total.
 ## Calls
 | Call | What it gives |
 |-|-|
-| `Curve(readings, max_gap, jumps = [])` | A curve that joins neighboring readings if they're at most `max_gap` ticks apart and no jump separates them. |
-| `total(from, to)` | The window's `amount`, its estimated `error`, and its `covered` and `uncovered` ticks. |
+| `Curve(readings, max_gap, jumps = [], reach = 0, decaying_tails = false)` | A curve that joins neighboring readings if they're at most `max_gap` ticks apart and no jump separates them. The last two are for [estimates](#estimating-uncovered-time). |
+| `total(from, to)` | The window's `amount`, its estimated `error`, and its `covered` and `uncovered` ticks. It also has `estimated_ticks`, `estimated_amount` and `overall()`, which is the two amounts added together. |
 | `running_totals(from, ticks)` | The total from `from` to each of the ticks, which have to be in order. |
 | `gaps(from, to)` | The window's uncovered parts, each with a reason: `:outside_readings`, `:jump` or `:too_long`. |
-| `when_reached(from, amount)` | The first whole tick at which the total has risen to the amount, or fallen to a negative one, and the total then. It's none if that never happens. |
+| `estimates(from, to)` | The window's estimates in order, each cut to the window and none empty. Each has a `from`, a `to`, a `reading_tick`, a `kind`, which is `:held` or `:decay`, and an `amount`. |
+| `when_reached(from, amount, basis = :measured)` | The first whole tick at which the total has risen to the amount, or fallen to a negative one, and the total then. It's none if that never happens. With `:overall`, estimates count too. |
 | `rule_at(tick)` | `:trapezoid`, `:parabola` or `:decay`, or none if the tick is uncovered. |
 
-- **Units.** A tick is a whole number from -2^62 to 2^62 - 1, in any unit, so nanoseconds since 1970 fit. Passing one outside that range, or a negative `max_gap`, panics, so check outside input with `Tick.of` and `MaxGap.of`. An amount is a rate times ticks: with kilowatts and seconds, divide by 3600 for kilowatt-hours.
-- **Windows** include `from` and stop just before `to`. One that ends before it starts is refused. Uncovered time adds nothing to an amount or to its error, so look at `uncovered` before you trust a total or a moment.
+- **Units.** A tick is a whole number from -2^62 to 2^62 - 1, in any unit, so nanoseconds since 1970 fit. Passing one outside that range, or a negative `max_gap` or `reach`, panics, so check outside input with `Tick.of`, `MaxGap.of` and `Reach.of`. An amount is a rate times ticks: with kilowatts and seconds, divide by 3600 for kilowatt-hours.
+- **Windows** include `from` and stop just before `to`. One that ends before it starts is refused. Uncovered time adds nothing to `amount` or to its error, so look at `uncovered` before you trust a total or a moment.
 - **Rounding.** Amounts are compared exactly, and ten stretches of 0.1 add up to a speck less than 1. If a total that lands right on your amount has to count, ask `when_reached` for a speck less.
 - **Jumps.** The time between the readings on either side of a jump is uncovered. One reading at the jump's own tick is the rate after it. To lose no time, give two there: the rate before, and then the rate after.
 - **Readings** are refused, with the index of the bad one, if they're out of order, if a tick repeats other than as such a pair, or if a rate isn't a number between -1e250 and 1e250.
@@ -59,18 +60,55 @@ A run is a series of joined readings. If a stretch's run reaches less than half 
 
 For a smooth rate the estimate is usually many times the true error, but it isn't a bound, since readings can't show what happened between them. **An error of 0 doesn't mean that the amount is exact.** A run of just two equal readings gives 0, whatever the rate did in between.
 
+## Estimating uncovered time
+Give a curve a `reach`, in ticks, and it estimates what the uncovered time near its readings held. With none, nothing is estimated.
+
+```stet
+// A pump was turned down at minute 14, between two readings.
+readings = [
+  Reading { tick: 0, rate: 8.0 },
+  Reading { tick: 10, rate: 8.0 },
+  Reading { tick: 20, rate: 1.0 },
+  Reading { tick: 30, rate: 1.0 },
+]
+curve = Curve(readings, max_gap: 100, jumps: [14], reach: 10)
+
+total = curve.total(0, 30)
+Console.print("{total.amount} + {total.estimated_amount} = {total.overall()}")  // 90 + 38 = 128
+
+for part in curve.estimates(0, 30) {
+  Console.print("{part.from} to {part.to}: {part.amount}")  // 10 to 14: 32, and then 14 to 20: 6
+}
+
+if curve.when_reached(0, 100.0, :overall) is some(arrival) { Console.print("{arrival.tick}") }  // 13
+```
+
+Each run's last reading is held steady forward, and its first reading backward, for at most the reach. A reading that's joined to no other is a run of its own. This goes for all uncovered time, including before the first reading and after the last.
+- An estimate stops at the first marked jump that it meets. So time between two jumps, with no reading in it, has none.
+- A single reading at a jump's tick is the rate after it, so it reaches only forward. Of a pair, the first reaches only backward and the second only forward.
+- In an overlong gap with no jump, each side stops at the middle. If the gap's length is odd, the earlier reading may have the extra tick. In a gap with a jump, the middle doesn't matter.
+
+**Tails.** With `decaying_tails: true`, no reading is held forward. If a run's last three readings are all positive and strictly falling, or all negative and strictly rising, its forward estimate follows the exponential through the first and last of those three, whatever rules its stretches got. Any other run, or one of under three readings, has no forward estimate. Tails stop where a held reading would, and backward estimates are as above. For a whole tail, give a huge reach, such as `1 << 62`. That holds the first reading backward just as far, so start the window at that reading, or mark a jump there.
+
+A window that takes part of an estimate gets the area over just that part. The moment for the overall amount may fall in estimated time, even after the last reading.
+
+Estimated ticks are still uncovered. A reach changes neither `amount`, `error`, `covered` nor `uncovered`, and nor the gaps, the rule at a tick or the moment for the measured amount. **The error doesn't allow for estimates.** It's about the measured amount alone, so the overall amount may be off by far more.
+
 ## Speed
-A query takes time in proportion to the readings in its window, plus a binary search. A million readings took 0.3 s to fit and 17 ms to total.
+A query takes time in proportion to the readings in its window, plus a binary search. A million readings took 0.3 s to fit and 17 ms to total. An estimate's area takes the same time whatever the reach, and a moment within one takes a binary search of at most 63 steps.
 
 ## What's proved
 - **Ticks.** Covered and uncovered ticks add up exactly to the window's length, in every total, running total and arrival. The lengths of a window's gaps add up to its uncovered ticks.
 - **Coverage.** The time between two readings is covered exactly if no jump separates them and they're at most `max_gap` apart. Totals count just those ticks as covered, `gaps` lists the rest in order with the right reasons, and `rule_at` is none exactly there.
 - **No rule crosses a break.** The total of a window between two breaks, error included, is bit for bit what the readings between those breaks would give if there were no others. In any window, the amount and the error are sums over just the stretches that it overlaps, each fitted from the readings between its own two breaks.
 - **A stretch that can't be thinned** is given an error no smaller than any of its four differences. That the lines' areas are right is only tested, and so is that the error is no larger.
-- **Running totals.** A running total, or the total in an arrival, is bit for bit what `total` gives for that window.
-- **The moment.** At the moment that you're given, the amount has been reached, and a tick earlier it hadn't. If the total reaches the amount at some tick, you're given a moment no later than the end of that tick's stretch. That rests on a check made on every call, which holds each part of a stretch within the areas up to the stretch's end and up to where its rate changes sign.
+- **Where estimates lie.** Each side of a gap is estimated exactly as far as the rules above say, from the reading there, or for a tail from the last three readings of that one run. A listed estimate is within the reach of its reading, with no jump in between, and has no covered tick. A window's list is in order, and none of it is empty or overlaps.
+- **Estimates add up.** A window's listed estimates add up exactly to its estimated ticks, and bit for bit to its estimated amount if they're added in order.
+- **A reach changes nothing that's measured:** not the amount, the error, the covered and uncovered ticks, the gaps or the rule at a tick.
+- **Running totals.** A running total, or the total in an arrival, is bit for bit what `total` gives for that window, estimates included.
+- **The moment,** for the measured amount and for the overall one. At the moment that you're given, the amount has been reached, and a tick earlier it hadn't. If the total reaches the amount at some tick, you're given a moment no later than the end of that tick's stretch or estimate. That rests on a check made on every call, which holds each part of one within the areas up to its end and up to where its rate changes sign.
 - **Dips.** Each parabola is checked for a dip as it's fitted, and no curve holds one that failed. Between nonnegative readings, the area formula that totals use gives no part of such a parabola an area below zero, apart from rounding: for each tick, 1e-11 of the two rates' sum, plus 1e-29. That last part is proved for rates up to 1e20.
-- **No negative amounts.** Nonnegative readings never give `total` a negative amount. This holds because each area is checked on every call, and held at zero if it's below.
+- **No negative amounts.** Nonnegative readings never give `total` a negative amount or estimated amount, and never give `estimates` a negative one. This holds because each area is checked on every call, and held at zero if it's below.
 - **Refusals.** Readings are refused exactly in the cases above, and a window exactly if it's backward.
 - No index, sum of ticks or precondition in the package's own code can panic.
 
@@ -78,9 +116,11 @@ The claims that compare two calls are in laws.stet, and the one on the area form
 
 ## What's only tested
 - Which rule each stretch gets, its areas, and the rest of its error estimate. They're compared with calculus, and with a slow model in tests/model.tests. That includes that a parabola is given up only for the reasons above, and that a dip in one of its stretches rules it out for the other.
+- An estimate's area and its `kind`, and the exponential that a tail follows. They're compared with a slow model in tests/estimates.tests, which looks at one tick at a time.
+- That a reach doesn't change the moment for the measured amount.
 - That a change of units changes no rule, even for readings that are on the edge between two.
 - That no parabola dips at rates above 1e20, and that none rises above zero between readings that aren't positive.
-- That the moment is the first one within its own stretch. NOTES.md says where rounding limits that.
+- That the moment is the first one within its own stretch or estimate. NOTES.md says where rounding limits that.
 - Finding where a rate changes sign, and that the checks on areas only take away rounding.
 - That every answer is finite.
 - The limit of 1e250 on rates, and the index and wording of a refusal.

@@ -1,7 +1,7 @@
 # Notes
 
 ## Open questions about the spec
-None.
+- If the range leaves out the second of a pair at a jump and keeps the first, should the first stay the rate before the jump? It does now. Taking the second as never taken would make the first a single reading, and so the rate after the jump, against rules 2, 8 and 9. With (0, 8), (10, 8), (10, -9999), (20, 1) and a jump at 10, 0 to 10 is covered with 80, and 10 to 20 is a gap. With that reading deleted by hand, 0 to 10 is the gap, and 10 to 20 gets 45 from a line that starts at 8.
 
 ## Rules that must always hold
 1. Covered and uncovered ticks add up exactly to my window's length.
@@ -9,13 +9,17 @@ None.
 3. Between nonnegative readings I never get a negative amount: where a parabola would dip below zero, I get straight lines.
 4. The running total at a tick is the total of the window that ends there, estimates included.
 5. At the moment that I'm given, my amount has been reached, and it hadn't been before, apart from rounding within that stretch or estimate. That goes for the overall amount too.
-6. Readings that make no sense are refused, and never turned into a total.
+6. Readings that make no sense are refused, and never turned into a total. My meter's range changes neither which are refused nor the index that I'm given.
 7. A stretch that can't be thinned has an error at least as large as its difference from each of its readings held steady, and from the line from each across it to the end of its run, apart from rounding.
 8. Nothing beyond a marked jump or an overlong gap changes a stretch's amount or its error.
 9. An estimate comes from one run alone, lies within the reach of it, and never passes a marked jump. No tick is estimated twice, and no covered tick at all.
 10. A window's listed estimates add up exactly to its estimated ticks, and to its estimated amount apart from rounding.
 11. Nonnegative readings never give me a negative estimate.
 12. Estimated ticks are still uncovered. Whatever the reach, and with or without tails, I get the same amount, error, covered and uncovered ticks, gaps, rule at a tick and moment for the measured amount.
+13. A reading is left out exactly if it's outside my meter's range, and I can get those readings' indexes in my own list, in order. The others are treated as if it had never been taken, except that the first of a pair is still the rate before its jump. Apart from rule 6, the rules above are about the readings that are kept.
+14. The rate of a reading that's left out has no say in any answer. Changing it to another that's left out changes nothing.
+15. With no range, or with every reading inside it, none is left out, and the range changes no answer.
+16. A range is refused, before my readings are looked at, exactly if a limit isn't a number or the lowest is above the highest.
 
 ## Other rules
 - The time around a marked jump is uncovered, unless a pair of readings at its tick gives both rates.
@@ -41,4 +45,5 @@ None.
 - A reading of zero is held like any other, so its ticks are estimated and listed, with an amount of 0.
 - A tail's "strictly falling" is exact, with no allowance for rounding. Three readings that barely fall give a tail that's all but steady.
 - A tail is estimated for its whole reach, even after its rate has shrunk to nothing.
+- If only the first of a pair is kept, the time from it to the next reading that's kept is a gap for the jump, however short or long. Only that next reading reaches into it.
 - A pattern that takes a `Total` apart has to name its two estimated fields too, or end with `..`. Printing a whole `Total` shows them.

@@ -6,6 +6,7 @@ must only panic explicitly
 
 import ./breaks { Jumps }
 import ./hole as holes
+import ./meter
 import ./reach as reaching { fill_holes, is_filled_at }
 import ./readings as input { first_tick, last_tick }
 import ./search { Carried, first_reaching, first_reaching_in_hole, has_reached, reaches }
@@ -21,6 +22,8 @@ part laws
 pub type Tick = input.Tick
 pub type Reading = input.Reading
 pub type BadReadings = input.BadReadings
+pub type MeterRange = meter.MeterRange
+pub type BadRange = meter.BadRange
 pub type Gap = timeline.Gap
 pub type Reason = breaks.Reason
 pub type Rule = stretches.Rule

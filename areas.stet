@@ -107,7 +107,7 @@ pub NotANumber is Shown {
 }
 
 // The rate at every tick that a set of readings covers.
-pub type Curve { spans: List<Span> }
+pub type Curve { spans: List<Span>, left_out_indexes: List<Int> }
   claim is_tiled(@spans)
   claim has_no_dip(@spans)
 
@@ -119,12 +119,15 @@ pub type Curve { spans: List<Span> }
 // Uncovered time is estimated for up to `reach` ticks on each side of a run of joined readings, by
 // holding the nearest one steady. With `decaying_tails`, no reading is held forward, and a run that
 // ends by dying away goes on as an exponential.
+//
+// A reading whose rate is outside the meter's `range` is checked like any other, and then left out.
 pub fn Curve.new(
   readings: [Reading],
   max_gap: MaxGap,
   jumps: [Tick] = [],
   reach: Reach = 0,
   decaying_tails: Bool = false,
+  range: MeterRange = meter.any_rate,
 ) -> Curve fails BadReadings {
   claim succeeds == input.is_valid(readings, jumps)
   claim if succeeds {
@@ -149,13 +152,21 @@ pub fn Curve.new(
 
   marked = Jumps(jumps)
   input.validate(readings, marked)
-  var spans = timeline.lay_out(readings, marked, max_gap)
-  fill_holes(edit spans, readings, marked, max_gap, reach, decaying_tails)
+  left_out_indexes = meter.left_out(readings, range)
+
+  // The readings are only copied if some have to go.
+  kept: [Reading] = if left_out_indexes.is_empty() { readings } else { meter.kept(readings, range) }
+  var spans = timeline.lay_out(kept, marked, max_gap)
+  fill_holes(edit spans, kept, marked, max_gap, reach, decaying_tails)
   proof reaching.only_the_set_of_jumps_matters(
-    spans, readings, marked.ticks, jumps, max_gap, reach, decaying_tails,
+    spans, kept, marked.ticks, jumps, max_gap, reach, decaying_tails,
   )
-  Curve { spans }
+  Curve { spans, left_out_indexes }
 }
+
+// Returns the indexes of the readings that were outside the meter's range, in order. They count
+// from the start of the list that the curve was given.
+pub fn Curve.left_out(self) -> List<Int> { @left_out_indexes }
 
 // Returns the total for the window that starts at `from` and stops just before `to`.
 pub fn Curve.total(self, from: Tick, to: Tick) -> Total fails BackwardWindow {

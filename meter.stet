@@ -1,4 +1,5 @@
 // The range of rates that a meter can measure, and which readings it leaves out.
+import ./readings { Reading }
 
 // Both limits are inside the range. It's checked as it's made, and not by `Curve.new`, so that a
 // caller who gives no range has no new failure to handle.
@@ -33,3 +34,18 @@ pub fn MeterRange.new(lowest: F64 = -F64.infinity(), highest: F64 = F64.infinity
 }
 
 pub fn MeterRange.has(self, rate: F64) -> Bool { @lowest <= rate <= @highest }
+
+// Returns the indexes of the readings that are outside a range, in order.
+pub fn left_out(readings: [Reading], range: MeterRange) -> List<Int> {
+  var indexes = List<Int>()
+  for at, reading in readings {
+    if not range.has(reading.rate) { indexes.push(at) }
+  }
+
+  indexes
+}
+
+// Returns the readings that a curve is fitted to.
+pub fn kept(readings: [Reading], range: MeterRange) -> List<Reading> {
+  readings.filter(reading => range.has(reading.rate))
+}

@@ -1,5 +1,5 @@
 // Decides which neighboring readings may be joined.
-import ./readings { Reading, Tick }
+import ./readings { Reading, Tick, is_blank }
 
 // Why some time is uncovered. If a gap is too long and also has a jump, the reason is the jump.
 pub type Reason = outside_readings | jump | too_long
@@ -47,6 +47,7 @@ pub spec fn may_join(readings: [Reading], at: Int, jumps: [Tick], max_gap: Int) 
   (from, to) = (readings[at - 1].tick, readings[at].tick)
   ends_at_pair = at + 1 < readings.size and readings[at + 1].tick == to
   0 < to - from <= max_gap
+    and not is_blank(readings[at - 1])
     and every jump in jumps { jump <= from or jump > to or (jump == to and ends_at_pair) }
 }
 
@@ -81,6 +82,8 @@ pub fn break_before(readings: [Reading], at: Int, jumps: Jumps, max_gap: Int) ->
 
   claim (result is none) == may_join(readings, at, jumps.ticks, max_gap)
   claim if result is some(reason) { reason == reason_at(readings, at, jumps.ticks) }
+
+  if is_blank(readings[at - 1]) { return :jump }
 
   (from, to) = (readings[at - 1].tick, readings[at].tick)
   if from == to or jumps.has_between(from, to) or is_just_after_jump(readings, at, jumps) {

@@ -1,5 +1,5 @@
 // The range of rates that a meter can measure, and which readings it leaves out.
-import ./readings { Reading }
+import ./readings { Reading, blank }
 
 // Both limits are inside the range. It's checked as it's made, and not by `Curve.new`, so that a
 // caller who gives no range has no new failure to handle.
@@ -45,7 +45,16 @@ pub fn left_out(readings: [Reading], range: MeterRange) -> List<Int> {
   indexes
 }
 
-// Returns the readings that a curve is fitted to.
+// Returns the readings that are inside a range. A pair that loses just its second gets a blank.
 pub fn kept(readings: [Reading], range: MeterRange) -> List<Reading> {
-  readings.filter(reading => range.has(reading.rate))
+  var inside = List<Reading>()
+  for reading in readings {
+    if range.has(reading.rate) {
+      inside.push(reading)
+    } else if inside.last()?.tick == reading.tick {
+      inside.push(blank(reading.tick))
+    }
+  }
+
+  inside
 }

@@ -2,7 +2,7 @@
 import ./breaks { Jumps, is_just_after_jump, may_join }
 import ./decay { fit_tail }
 import ./hole { Hole }
-import ./readings { Reading, Tick }
+import ./readings { Reading, Tick, is_blank }
 import ./timeline { Gap, Span, are_measured_alike, has_runs_apart, is_span_at }
 
 part proofs/reach
@@ -21,7 +21,9 @@ pub spec fn is_filled_at(
   require 0 <= at <= readings.size
 
   :uncovered(hole) = span else return true
-  goes_forward = at > 0 and (not decaying_tails or has_tail(readings, at, jumps, max_gap))
+  goes_forward = at > 0
+    and not is_blank(readings[at - 1])
+    and (not decaying_tails or has_tail(readings, at, jumps, max_gap))
   goes_backward = at < readings.size
     and (not jumps.has(readings[at].tick) or readings.get(at + 1)?.tick == readings[at].tick)
   is_forward_end(hole.forward_to, hole.gap, jumps, if goes_forward { reach } else { 0 })
@@ -122,7 +124,7 @@ fn hold_readings(
   claim is_filled_at(:uncovered(result), readings, at, jumps.ticks, max_gap, reach, false)
 
   var hole = Hole(gap)
-  if at > 0 {
+  if at > 0 and not is_blank(readings[at - 1]) {
     hole.forward_to = gap.from + min(reach, room_forward(gap, jumps))
     hole.forward_rate = readings[at - 1].rate
   }

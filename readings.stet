@@ -19,6 +19,13 @@ pub const rounding = 1e-13
 // The rate is an amount per tick.
 pub data Reading { tick: Tick, rate: F64 }
 
+// A blank has no rate, and takes the place of a pair's second reading if just that is left out.
+// Without it, the first would be taken for the rate after the jump. It's joined to nothing, and
+// nothing is estimated from it. A caller can't give one, since `validate` refuses NaN.
+pub fn blank(tick: Tick) -> Reading { Reading { tick, rate: F64.nan() } }
+
+pub fn is_blank(reading: Reading) -> Bool { reading.rate.is_nan() }
+
 // Says why readings were refused. Each number is the index of a reading.
 pub type BadReadings = rate_out_of_range(Int) | out_of_order(Int) | repeated_tick(Int)
 

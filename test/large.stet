@@ -1,5 +1,5 @@
 // Puts a million readings of a wave through every call, and checks the answers against calculus.
-import areas { Curve, Reading, Tick }
+import areas { Curve, MeterRange, Reading, Tick }
 import random
 
 const count = 1_000_000
@@ -58,6 +58,7 @@ fn main() {
 
   check_estimates(readings, jumps)
   check_tails()
+  check_range(readings)
 }
 
 // With no gap bridged, all of the wave is estimated, by two million held parts.
@@ -93,4 +94,25 @@ fn check_tails() {
 
     Console.print("tails with a reach of {reach}: {Clock.monotonic() - started}")
   }
+}
+
+// One reading in ten is a fault's code, and then all of them are out of range.
+fn check_range(take readings: List<Reading>) {
+  faults = List.filled_by(count / 10, at => at * 10 + 5)
+  for at in faults {
+    readings[at].rate = if at % 20 == 5 { -9999.0 } else { 65535.0 }
+  }
+
+  last = readings[count - 1].tick
+  started = Clock.monotonic()
+  curve = Curve(readings, max_gap: 2000, range: MeterRange(1.0, 3.0))
+  Console.print("fit with a range: {Clock.monotonic() - started}")
+
+  total = curve.total(0, last)
+  miss = (total.amount - exact_total(last)).abs()
+  check(curve.left_out() == faults, "the readings left out")
+  check(miss <= total.error <= total.amount * 1e-5 and total.uncovered == 0, "the total in range")
+
+  empty = Curve(readings, max_gap: 2000, range: MeterRange(60.0, 70.0))
+  check(empty.left_out().size == count and empty.total(0, last).covered == 0, "all left out")
 }

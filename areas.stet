@@ -129,39 +129,66 @@ pub fn Curve.new(
   decaying_tails: Bool = false,
   range: MeterRange = meter.any_rate,
 ) -> Curve fails BadReadings {
+  spec weeded = meter.weeded(readings, range)
   claim succeeds == input.is_valid(readings, jumps)
   claim if succeeds {
-    result.spans.size == readings.size + 1
-      and every at, span in result.spans { is_span_at(span, readings, at, jumps, max_gap) }
+    result.left_out_indexes == meter.indexes_outside(readings, range)
+  }
+
+  // The spans depend on the readings only through those that are kept.
+  claim if succeeds {
+    meter.is_in_order(weeded)
+      and identical(result.spans, spans_of(weeded, Jumps(jumps), max_gap, reach, decaying_tails))
   }
 
   claim if succeeds {
-    has_runs_apart(result.spans, readings, readings.size, jumps, max_gap)
+    result.spans.size == weeded.size + 1
+      and every at, span in result.spans { is_span_at(span, weeded, at, jumps, max_gap) }
+  }
+
+  claim if succeeds {
+    has_runs_apart(result.spans, weeded, weeded.size, jumps, max_gap)
   }
 
   claim if succeeds {
     every at, span in result.spans {
-      is_filled_at(span, readings, at, jumps, max_gap, reach, decaying_tails)
+      is_filled_at(span, weeded, at, jumps, max_gap, reach, decaying_tails)
     }
   }
 
   // The reach and the tails have no say in what's measured.
   claim if succeeds {
-    are_measured_alike(result.spans, timeline.lay_out(readings, Jumps(jumps), max_gap))
+    are_measured_alike(result.spans, timeline.lay_out(weeded, Jumps(jumps), max_gap))
   }
 
   marked = Jumps(jumps)
   input.validate(readings, marked)
   left_out_indexes = meter.left_out(readings, range)
+  proof meter.nothing_is_left_out(readings, range)
+  proof meter.weeding_keeps_the_order(readings, range)
 
   // The readings are only copied if some have to go.
   kept: [Reading] = if left_out_indexes.is_empty() { readings } else { meter.kept(readings, range) }
-  var spans = timeline.lay_out(kept, marked, max_gap)
-  fill_holes(edit spans, kept, marked, max_gap, reach, decaying_tails)
+  prove identical(kept, weeded)
+  spans = spans_of(kept, marked, max_gap, reach, decaying_tails)
   proof reaching.only_the_set_of_jumps_matters(
     spans, kept, marked.ticks, jumps, max_gap, reach, decaying_tails,
   )
   Curve { spans, left_out_indexes }
+}
+
+fn spans_of(
+  readings: [Reading],
+  jumps: Jumps,
+  max_gap: MaxGap,
+  reach: Reach,
+  decaying_tails: Bool,
+) -> List<Span> {
+  proved require meter.is_in_order(readings)
+
+  var spans = timeline.lay_out(readings, jumps, max_gap)
+  fill_holes(edit spans, readings, jumps, max_gap, reach, decaying_tails)
+  spans
 }
 
 // Returns the indexes of the readings that were outside the meter's range, in order. They count

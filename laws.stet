@@ -25,31 +25,37 @@ pub proof fn arrival_agrees_with_total(curve: Curve, from: Tick, amount: F64) {
   }
 }
 
-// Between two breaks, a total is exactly what the readings there would give if they were the only
-// ones. So nothing beyond a jump or an overlong gap can change its amount or its error.
+// Between two breaks, a total is exactly what the readings that are kept there would give if they
+// were the only ones. So nothing beyond a jump or an overlong gap can change its amount or its
+// error.
 pub proof fn no_rule_crosses_a_break(
   readings: [Reading],
   max_gap: MaxGap,
   jumps: [Tick],
   reach: Reach,
   decaying_tails: Bool,
+  range: MeterRange,
   start: Int,
   end: Int,
   from: Tick,
   to: Tick,
 ) {
-  require input.is_valid(readings, jumps), breaks.is_run(readings, start, end, jumps, max_gap)
-  require readings[start].tick <= from <= to <= readings[end - 1].tick
+  spec kept = meter.weeded(readings, range)
 
-  claim input.is_valid(readings[start..end], [])
-  claim if Curve(readings, max_gap, jumps, reach, decaying_tails) returns whole
-      and Curve(readings[start..end], max_gap) returns alone {
+  require input.is_valid(readings, jumps), breaks.is_run(kept, start, end, jumps, max_gap)
+  require not input.is_blank(kept[start]), kept[start].tick <= from <= to <= kept[end - 1].tick
+
+  claim input.is_valid(kept[start..end], [])
+  claim if Curve(readings, max_gap, jumps, reach, decaying_tails, range) returns whole
+      and Curve(kept[start..end], max_gap) returns alone {
     identical(whole.total(from, to), alone.total(from, to))
   }
 
-  if Curve(readings, max_gap, jumps, reach, decaying_tails) returns whole
-      and Curve(readings[start..end], max_gap) returns alone {
-    run = readings[start..end]
+  run = kept[start..end]
+  prove input.is_valid(run, []) by { meter.blanks_end_pairs(readings, jumps, range) }
+  meter.no_range_keeps_all(run, [])
+  if Curve(readings, max_gap, jumps, reach, decaying_tails, range) returns whole
+      and Curve(kept[start..end], max_gap) returns alone {
     prove breaks.is_run(run, 0, run.size, [], max_gap)
     prove identical(whole.spans[start + 1..end], alone.spans[1..run.size])
     timeline.tiles_are_in_order(whole.spans)
@@ -66,25 +72,39 @@ pub proof fn estimates_agree_with_total(curve: Curve, from: Tick, to: Tick) {
   }
 }
 
-// An estimate is within the reach of its reading, with no jump in between, and has no covered tick.
+// An estimate is within the reach of a kept reading, with no jump in between, and has no covered
+// tick.
 pub proof fn estimates_stay_near_their_readings(
   readings: [Reading],
   max_gap: MaxGap,
   jumps: [Tick],
   reach: Reach,
   decaying_tails: Bool,
+  range: MeterRange,
   from: Tick,
   to: Tick,
 ) {
-  claim if Curve(readings, max_gap, jumps, reach, decaying_tails) returns curve
+  claim if Curve(readings, max_gap, jumps, reach, decaying_tails, range) returns curve
       and curve.estimates(from, to) returns listed {
-    every estimate in listed { is_near_a_reading(estimate, readings, jumps, reach) }
+    every estimate in listed { is_near_a_reading(estimate, readings, jumps, reach, range) }
   }
 
-  claim if Curve(readings, max_gap, jumps, reach, decaying_tails) returns curve
+  claim if Curve(readings, max_gap, jumps, reach, decaying_tails, range) returns curve
       and curve.estimates(from, to) returns listed {
     every estimate in listed {
       every tick in estimate.from..estimate.to { curve.rule_at(tick) is none }
+    }
+  }
+
+  if Curve(readings, max_gap, jumps, reach, decaying_tails, range) returns curve {
+    prove every span in curve.spans {
+      every estimate: Estimate {
+        if is_estimate_in(estimate, span, from, to) {
+          is_near_a_reading(estimate, readings, jumps, reach, range)
+        }
+      }
+    } by {
+      no_reading_changes_sides(readings, max_gap, jumps, reach, decaying_tails, range)
     }
   }
 }
@@ -94,9 +114,10 @@ spec fn is_near_a_reading(
   readings: [Reading],
   jumps: [Tick],
   reach: Int,
+  range: MeterRange,
 ) -> Bool {
   source = estimate.reading_tick
-  (any reading in readings { reading.tick == source })
+  (any reading in readings { reading.tick == source and range.has(reading.rate) })
     and source - reach <= estimate.from
     and estimate.to <= source + reach
     and every jump in jumps {
@@ -111,14 +132,22 @@ pub proof fn nonnegative_readings_give_no_negative_estimate(
   jumps: [Tick],
   reach: Reach,
   decaying_tails: Bool,
+  range: MeterRange,
   from: Tick,
   to: Tick,
 ) {
-  require from <= to, every reading in readings { reading.rate >= 0.0 }
+  require from <= to,
+    every reading in readings { reading.rate >= 0.0 or not range.has(reading.rate) }
 
-  claim if Curve(readings, max_gap, jumps, reach, decaying_tails) returns curve {
+  claim if Curve(readings, max_gap, jumps, reach, decaying_tails, range) returns curve {
     not (curve.total(from, to).estimated_amount < 0.0)
       and every estimate in curve.estimates(from, to) { not (estimate.amount < 0.0) }
+  }
+
+  if Curve(readings, max_gap, jumps, reach, decaying_tails, range) returns curve {
+    prove has_nonnegative_holes(curve.spans) by {
+      no_reading_changes_sides(readings, max_gap, jumps, reach, decaying_tails, range)
+    }
   }
 }
 
@@ -129,13 +158,14 @@ pub proof fn estimates_change_nothing_measured(
   jumps: [Tick],
   reach: Reach,
   decaying_tails: Bool,
+  range: MeterRange,
   from: Tick,
   to: Tick,
 ) {
   require from <= to
 
-  claim if Curve(readings, max_gap, jumps, reach, decaying_tails) returns curve
-      and Curve(readings, max_gap, jumps) returns plain {
+  claim if Curve(readings, max_gap, jumps, reach, decaying_tails, range) returns curve
+      and Curve(readings, max_gap, jumps, range: range) returns plain {
     identical(
       Total { ..curve.total(from, to), estimated_ticks: 0, estimated_amount: 0.0 },
       plain.total(from, to),
@@ -144,9 +174,124 @@ pub proof fn estimates_change_nothing_measured(
       and curve.rule_at(from) == plain.rule_at(from)
   }
 
-  if Curve(readings, max_gap, jumps, reach, decaying_tails) returns curve
-      and Curve(readings, max_gap, jumps) returns plain {
+  if Curve(readings, max_gap, jumps, reach, decaying_tails, range) returns curve
+      and Curve(readings, max_gap, jumps, range: range) returns plain {
     timeline.measures_are_kept(curve.spans, plain.spans, from, to)
     timeline.empty_holes_add_nothing(plain.spans, from, to)
   }
+}
+
+// A curve lists just the readings that are beyond a limit, in order and once each.
+pub proof fn readings_beyond_the_range_are_listed(
+  readings: [Reading],
+  max_gap: MaxGap,
+  jumps: [Tick],
+  reach: Reach,
+  decaying_tails: Bool,
+  range: MeterRange,
+) {
+  claim if Curve(readings, max_gap, jumps, reach, decaying_tails, range) returns curve {
+    listed = curve.left_out()
+    (every at in listed { 0 <= at < readings.size })
+      and (every next in 1..listed.size { listed[next - 1] < listed[next] })
+      and every at, reading in readings {
+        listed.has(at) == (reading.rate < range.lowest or reading.rate > range.highest)
+      }
+  }
+}
+
+// Changing rates that are left out to others that are left out gives the very same curve.
+pub proof fn a_rate_that_is_left_out_has_no_say(
+  readings: [Reading],
+  others: [Reading],
+  max_gap: MaxGap,
+  jumps: [Tick],
+  reach: Reach,
+  decaying_tails: Bool,
+  range: MeterRange,
+) {
+  require meter.differ_only_in_faults(readings, others, range)
+
+  claim if Curve(readings, max_gap, jumps, reach, decaying_tails, range) returns curve
+      and Curve(others, max_gap, jumps, reach, decaying_tails, range) returns other {
+    identical(curve, other)
+  }
+
+  meter.faults_are_weeded_alike(readings, others, range)
+}
+
+// With no range, or one that has every reading, all are kept, and the curve is the very same.
+pub proof fn a_range_with_every_reading_changes_nothing(
+  readings: [Reading],
+  max_gap: MaxGap,
+  jumps: [Tick],
+  reach: Reach,
+  decaying_tails: Bool,
+  range: MeterRange,
+) {
+  require every reading in readings { range.lowest <= reading.rate <= range.highest }
+
+  claim if Curve(readings, max_gap, jumps, reach, decaying_tails, range) returns curve
+      and Curve(readings, max_gap, jumps, reach, decaying_tails) returns plain {
+    identical(curve, plain)
+      and plain.left_out().is_empty()
+      and identical(plain.spans, spans_of(readings, Jumps(jumps), max_gap, reach, decaying_tails))
+  }
+
+  meter.nothing_is_left_out(readings, range)
+  if input.is_valid(readings, jumps) { meter.no_range_keeps_all(readings, jumps) }
+}
+
+// Whatever is left out, each stretch and estimate comes from readings that the caller gave, that
+// are in range, and that are on its own side of a jump at their tick.
+pub proof fn no_reading_changes_sides(
+  readings: [Reading],
+  max_gap: MaxGap,
+  jumps: [Tick],
+  reach: Reach,
+  decaying_tails: Bool,
+  range: MeterRange,
+) {
+  claim if Curve(readings, max_gap, jumps, reach, decaying_tails, range) returns curve {
+    every span in curve.spans { is_from_its_own_side(span, readings, jumps, range) }
+  }
+
+  if input.is_valid(readings, jumps) {
+    meter.weeding_keeps_each_side(readings, jumps, range)
+    meter.blanks_end_pairs(readings, jumps, range)
+  }
+}
+
+spec fn is_from_its_own_side(
+  span: Span,
+  readings: [Reading],
+  jumps: [Tick],
+  range: MeterRange,
+) -> Bool {
+  match span {
+    :covered(stretch, _) => {
+      faces_forward(stretch.start, readings, range)
+        and faces_backward(stretch.end, readings, jumps, range)
+    }
+    :uncovered(hole) => {
+      start = Reading { tick: hole.gap.from, rate: hole.forward_rate }
+      end = Reading { tick: hole.gap.to, rate: hole.backward_rate }
+      (hole.forward_to == start.tick or faces_forward(start, readings, range))
+        and (hole.backward_from == end.tick or faces_backward(end, readings, jumps, range))
+    }
+  }
+}
+
+spec fn faces_forward(reading: Reading, readings: [Reading], range: MeterRange) -> Bool {
+  meter.is_given(reading, false, readings, range)
+}
+
+spec fn faces_backward(
+  reading: Reading,
+  readings: [Reading],
+  jumps: [Tick],
+  range: MeterRange,
+) -> Bool {
+  meter.is_given(reading, true, readings, range)
+    or (meter.is_given(reading, false, readings, range) and not jumps.has(reading.tick))
 }

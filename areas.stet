@@ -210,6 +210,8 @@ pub fn Curve.total(self, from: Tick, to: Tick) -> Total fails BackwardWindow {
   for at, span in spans {
     invariant total.accounts_for(from, if at == 0 { from } else { min(to, spans[at - 1].to()) })
     invariant total.is_total_of(spans[..at], from, to)
+
+    // Neither amount goes below zero on the way.
     invariant if is_nonnegative(@spans, from, to) { not (total.amount < 0.0) }
     invariant if has_nonnegative_holes(@spans) { not (total.estimated_amount < 0.0) }
 
@@ -241,6 +243,8 @@ pub fn Curve.running_totals(self, from: Tick, ticks: [Tick]) -> List<Total> fail
     invariant previous == if done == 0 { from } else { ticks[done - 1] }
     invariant totals.size == done
       and every earlier, total in totals { total.accounts_for(from, ticks[earlier]) }
+
+    // Each total so far is its window's, and `finished` holds the spans before `at`.
     invariant every earlier, total in totals { total.is_total_of(@spans, from, ticks[earlier]) }
     invariant finished.accounts_for(from, max(from, spans[at].from()))
     invariant finished.is_total_of(spans[..at], from, last_tick)
@@ -248,7 +252,7 @@ pub fn Curve.running_totals(self, from: Tick, ticks: [Tick]) -> List<Total> fail
     if tick < previous { fail BackwardWindow { from: previous, to: tick } }
     while spans[at].to() < tick {
       invariant finished.accounts_for(from, max(from, spans[at].from()))
-      invariant finished.is_total_of(spans[..at], from, last_tick)
+      invariant finished.is_total_of(spans[..at], from, last_tick)  // This keeps the proof quick.
       decreases spans.size - at
 
       proof timeline.adds_next_span(spans, at, from, last_tick)  // This keeps the proof quick.
@@ -377,6 +381,8 @@ pub fn Curve.estimates(self, from: Tick, to: Tick) -> List<Estimate> fails Backw
   for at, span in spans {
     invariant are_apart(estimates, from, if at == 0 { from } else { min(to, spans[at - 1].to()) })
     invariant adds_up_to(estimates, contents(spans[..at], from, to))
+
+    // Each estimate so far came from one of the spans.
     invariant every estimate in estimates {
       any other in @spans { is_estimate_in(estimate, other, from, to) }
     }

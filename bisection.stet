@@ -9,7 +9,7 @@ pub inline fn bisect(from: Tick, to: Tick, is_past: fn(Tick) -> Bool) -> Tick {
   while high - low > 1 {
     // The test stays true at `high` and false at `low`.
     invariant from <= low < high <= to and (high == to or is_past(high))
-    invariant low == from or not is_past(low)
+    invariant low == from or not is_past(low)  // The test is never tried at `from`.
     decreases high - low
 
     middle = low + (high - low) / 2

@@ -43,8 +43,6 @@ pub fn left_out(readings: [Reading], range: MeterRange) -> List<Int> {
 
   var indexes = List<Int>()
   for at, reading in readings {
-    invariant indexes == indexes_outside(readings[..at], range)
-
     if not range.has(reading.rate) { indexes.push(at) }
   }
 
@@ -56,9 +54,7 @@ pub fn kept(readings: [Reading], range: MeterRange) -> List<Reading> {
   claim identical(result, weeded(readings, range))
 
   var inside = List<Reading>()
-  for at, reading in readings {
-    invariant identical(inside, weeded(readings[..at], range))
-
+  for reading in readings {
     if range.has(reading.rate) {
       inside.push(reading)
     } else if inside.last()?.tick == reading.tick {

@@ -97,6 +97,8 @@ pub fn fill_holes(
   if reach == 0 { return }
   for at in 0..spans.size {
     invariant are_measured_alike(spans, old spans)
+
+    // The holes before `at` are finished.
     invariant every done in 0..at {
       is_filled_at(spans[done], readings, done, jumps.ticks, max_gap, reach, decaying_tails)
     }

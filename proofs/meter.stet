@@ -74,6 +74,4 @@ pub proof fn no_range_keeps_all(readings: [Reading], jumps: [Tick]) {
   claim indexes_outside(readings, any_rate).is_empty()
 
   prove every reading in readings { any_rate.has(reading.rate) }
-
-  nothing_is_left_out(readings, any_rate)
 }

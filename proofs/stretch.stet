@@ -149,7 +149,7 @@ proof fn sagging_mean(
   // None of the three heights is below zero.
   height_is_in_range(start, end, sag, low)
   height_is_in_range(start, end, sag, middle)
-  height_is_in_range(start, end, sag, high)
+  height_is_in_range(start, end, sag, high)  // The prover can do without this one.
 
   // The formula's term for the sag is the one that Simpson's rule gives.
   simpson(start, end, sag, low, high, share)

@@ -29,7 +29,9 @@ demo/main.stet is a longer program, with a jump, a decay and a running total.
 ## Calls
 | Call | What it gives |
 |-|-|
-| `Curve(readings, max_gap, jumps = [], reach = 0, decaying_tails = false)` | A curve that joins neighboring readings if they're at most `max_gap` ticks apart and no jump separates them. The last two are for [estimates](#estimating-uncovered-time). |
+| `Curve(readings, max_gap, jumps = [], reach = 0, decaying_tails = false, range = MeterRange())` | A curve that joins neighboring readings if they're at most `max_gap` ticks apart and no jump separates them. `reach` and `decaying_tails` are for [estimates](#estimating-uncovered-time), and `range` [leaves readings out](#leaving-out-readings-beyond-the-meters-range). |
+| `MeterRange(lowest, highest)` | The rates that a meter can measure. Either limit can be left off, and `has(rate)` says whether a rate is inside. |
+| `left_out()` | The indexes of the readings that the curve left out, in order. They're indexes in the list that you gave. |
 | `total(from, to)` | The window's `amount`, its estimated `error`, and its `covered` and `uncovered` ticks. It also has `estimated_ticks`, `estimated_amount` and `overall()`, which is the two amounts added together. |
 | `running_totals(from, ticks)` | The total from `from` to each of the ticks, which have to be in order. |
 | `gaps(from, to)` | The window's uncovered parts, each with a reason: `:outside_readings`, `:jump` or `:too_long`. |
@@ -94,10 +96,35 @@ A window that takes part of an estimate gets the area over just that part. The m
 
 Estimated ticks are still uncovered. A reach changes neither `amount`, `error`, `covered` nor `uncovered`, and nor the gaps, the rule at a tick or the moment for the measured amount. **The error doesn't allow for estimates.** It's about the measured amount alone, so the overall amount may be off by far more.
 
+## Leaving out readings beyond the meter's range
+A meter that faults may write a code, such as -9999, in place of a rate. Give a curve the meter's `range`, and it leaves out each reading that's outside it. One that's exactly at a limit is kept. With no range, all are kept.
+
+```stet
+import meters/areas { Curve, MeterRange, Reading }
+
+fn main() {
+  readings = [
+    Reading { tick: 0, rate: 2.0 },
+    Reading { tick: 10, rate: -9999.0 },
+    Reading { tick: 20, rate: 2.0 },
+  ]
+  curve = Curve(readings, max_gap: 100, range: MeterRange(0.0, 50.0))
+
+  Console.print("{curve.total(0, 20).amount} liters, without {curve.left_out()}")  // 40 and [1]
+}
+```
+
+For just one limit, write `MeterRange(lowest: 0.0)` or `MeterRange(highest: 50.0)`.
+- **The other readings** are treated as if one that's left out had never been taken. So its neighbors are joined across it, unless they're more than `max_gap` apart or a jump separates them, and estimates come from the readings that are kept. If all are left out, the curve covers nothing.
+- **A pair at a jump** is the one exception. If just its second reading is left out, the first is still the rate before the jump, and is never used after it. The time from there to the next reading that's kept is a gap for the jump.
+- **Readings are refused** in the same cases, and with the same index, whether or not they're in range. So a rate that's NaN, infinite or beyond 1e250 is refused, and not left out. `:rate_out_of_range` is about those, and never about the meter's range.
+- **A range is refused** as it's made, and so before the readings are looked at. `MeterRange` fails with a `BadRange`, which is `:limit_not_a_number` or `:lowest_above_highest`. Equal limits are fine, and so are infinite ones.
+
 ## Speed
 A query takes time in proportion to the readings in its window, plus a binary search. A million readings took 0.3 s to fit and 17 ms to total. An estimate's area takes the same time whatever the reach, and a moment within one takes a binary search of at most 63 steps.
 
 ## What's proved
+These hold with or without a range. Coverage, rules and estimates are about the readings that are kept.
 - **Ticks.** Covered and uncovered ticks add up exactly to the window's length, in every total, running total and arrival. The lengths of a window's gaps add up to its uncovered ticks.
 - **Coverage.** The time between two readings is covered exactly if no jump separates them and they're at most `max_gap` apart. Totals count just those ticks as covered, `gaps` lists the rest in order with the right reasons, and `rule_at` is none exactly there.
 - **No rule crosses a break.** The total of a window between two breaks, error included, is bit for bit what the readings between those breaks would give if there were no others. In any window, the amount and the error are sums over just the stretches that it overlaps, each fitted from the readings between its own two breaks.
@@ -109,7 +136,9 @@ A query takes time in proportion to the readings in its window, plus a binary se
 - **The moment,** for the measured amount and for the overall one. At the moment that you're given, the amount has been reached, and a tick earlier it hadn't. If the total reaches the amount at some tick, you're given a moment no later than the end of that tick's stretch or estimate. That rests on a check made on every call, which holds each part of one within the areas up to its end and up to where its rate changes sign.
 - **Dips.** Each parabola is checked for a dip as it's fitted, and no curve holds one that failed. Between nonnegative readings, the area formula that totals use gives no part of such a parabola an area below zero, apart from rounding: for each tick, 1e-11 of the two rates' sum, plus 1e-29. That last part is proved for rates up to 1e20.
 - **No negative amounts.** Nonnegative readings never give `total` a negative amount or estimated amount, and never give `estimates` a negative one. This holds because each area is checked on every call, and held at zero if it's below.
-- **Refusals.** Readings are refused exactly in the cases above, and a window exactly if it's backward.
+- **What's left out.** A curve is fitted to just the readings that are within the limits, and `left_out` lists just the others, in order. Changing a rate that's left out to another that's left out gives the very same curve, bit for bit. A range that has every reading gives the very same curve as no range, which leaves none out.
+- **No reading changes sides.** Whatever is left out, no stretch or forward estimate starts from the first of a pair, and no stretch or backward estimate ends at a reading that's the rate after a jump.
+- **Refusals.** Readings and ranges are refused exactly in the cases above, and a window exactly if it's backward.
 - No index, sum of ticks or precondition in the package's own code can panic.
 
 The claims that compare two calls are in laws.stet, and the one on the area formula is in proofs/stretch.stet.
@@ -123,4 +152,5 @@ The claims that compare two calls are in laws.stet, and the one on the area form
 - That the moment is the first one within its own stretch or estimate. NOTES.md says where rounding limits that.
 - Finding where a rate changes sign, and that the checks on areas only take away rounding.
 - That every answer is finite.
-- The limit of 1e250 on rates, and the index and wording of a refusal.
+- That totals, estimates and moments with a range equal those of a curve whose readings were weeded by hand. tests/faults.tests compares them from one jump to the next.
+- The limit of 1e250 on rates, and the reason, index and wording of a refusal.

@@ -124,28 +124,30 @@ For just one limit, write `MeterRange(lowest: 0.0)` or `MeterRange(highest: 50.0
 A query takes time in proportion to the readings in its window, plus a binary search. A million readings took 0.3 s to fit and 17 ms to total. An estimate's area takes the same time whatever the reach, and a moment within one takes a binary search of at most 63 steps.
 
 ## What's proved
-These hold with or without a range. Coverage, rules and estimates are about the readings that are kept.
+The proofs say which ticks count, which readings are used, and that the calls agree with each other. **That an amount, an error or an estimate has the right size is only tested.**
+
+These hold with or without a range, and are about the readings that are kept. A break is a marked jump or an overlong gap.
 - **Ticks.** Covered and uncovered ticks add up exactly to the window's length, in every total, running total and arrival. The lengths of a window's gaps add up to its uncovered ticks.
 - **Coverage.** The time between two readings is covered exactly if no jump separates them and they're at most `max_gap` apart. Totals count just those ticks as covered, `gaps` lists the rest in order with the right reasons, and `rule_at` is none exactly there.
-- **No rule crosses a break.** The total of a window between two breaks, error included, is bit for bit what the readings between those breaks would give if there were no others. In any window, the amount and the error are sums over just the stretches that it overlaps, each fitted from the readings between its own two breaks.
-- **A stretch that can't be thinned** is given an error no smaller than any of its four differences. That the lines' areas are right is only tested, and so is that the error is no larger.
-- **Where estimates lie.** Each side of a gap is estimated exactly as far as the rules above say, from the reading there, or for a tail from the last three readings of that one run. A listed estimate is within the reach of its reading, with no jump in between, and has no covered tick. A window's list is in order, and none of it is empty or overlaps.
-- **Estimates add up.** A window's listed estimates add up exactly to its estimated ticks, and bit for bit to its estimated amount if they're added in order.
+- **No rule crosses a break.** Between two breaks, a window's amount and error are exactly what they'd be if there were no readings beyond those breaks. A window that crosses a break just adds up its parts of the stretches on each side.
+- **A stretch that can't be thinned** has an error no smaller than any of its four differences. That's proved of the step that works the error out. That the curve then uses that error is only tested.
+- **Where estimates lie.** Each side of a gap is estimated exactly as far as the rules above say. A listed estimate is within the reach of its reading, with no jump in between, and has no covered tick. A window's estimates are in order, and none is empty or overlaps another.
+- **Estimates add up.** A window's listed estimates, added in order, give exactly its estimated ticks and its estimated amount.
 - **A reach changes nothing that's measured:** not the amount, the error, the covered and uncovered ticks, the gaps or the rule at a tick.
-- **Running totals.** A running total, or the total in an arrival, is bit for bit what `total` gives for that window, estimates included.
-- **The moment,** for the measured amount and for the overall one. At the moment that you're given, the amount has been reached, and a tick earlier it hadn't. If the total reaches the amount at some tick, you're given a moment no later than the end of that tick's stretch or estimate. That rests on a check made on every call, which holds each part of one within the areas up to its end and up to where its rate changes sign.
-- **Dips.** Each parabola is checked for a dip as it's fitted, and no curve holds one that failed. Between nonnegative readings, the area formula that totals use gives no part of such a parabola an area below zero, apart from rounding: for each tick, 1e-11 of the two rates' sum, plus 1e-29. That last part is proved for rates up to 1e20.
-- **No negative amounts.** Nonnegative readings never give `total` a negative amount or estimated amount, and never give `estimates` a negative one. This holds because each area is checked on every call, and held at zero if it's below.
-- **What's left out.** A curve is fitted to just the readings that are within the limits, and `left_out` lists just the others, in order. Changing a rate that's left out to another that's left out gives the very same curve, bit for bit. A range that has every reading gives the very same curve as no range, which leaves none out.
-- **No reading changes sides.** Whatever is left out, no stretch or forward estimate starts from the first of a pair, and no stretch or backward estimate ends at a reading that's the rate after a jump.
+- **Running totals.** A running total, or the total in an arrival, is exactly what `total` gives for that window, estimates included.
+- **The moment,** for the measured amount and for the overall one. At the moment that you're given, the amount has been reached, and a tick earlier it hadn't. If the total reaches the amount at some tick, you're given a moment no later than the end of that tick's stretch or estimate. That last part rests on a check made on every call, which stops rounding from pushing an area past its peak.
+- **Dips.** Each parabola is checked for a dip as it's fitted, and no curve holds one that failed. For rates from 0 to 1e20, no part of one that passed has a negative area, apart from rounding of about 1e-11 of its rates for each tick.
+- **No negative amounts.** Nonnegative readings never give you a negative amount or estimate. This holds because each area is checked on every call, and held at zero if it's below.
+- **What's left out.** A curve is fitted to just the readings that are within its range, and `left_out` lists just the others, in order. Changing a rate that's left out to another that's left out changes nothing. A range that has every reading gives the same curve as no range, which leaves none out.
+- **No reading changes sides.** Whatever is left out, the first of a pair is never used after its jump, and a reading that's the rate after a jump is never used before it.
 - **Refusals.** Readings and ranges are refused exactly in the cases above, and a window exactly if it's backward.
-- No index, sum of ticks or precondition in the package's own code can panic.
+- **No panics.** No index, sum of ticks or precondition in the package's own code can panic. Passing a tick, `max_gap` or `reach` that's out of bounds still does, as [Calls](#calls) says.
 
-The claims that compare two calls are in laws.stet, and the one on the area formula is in proofs/stretch.stet.
+The claims that compare two calls are in laws.stet, and the one on a parabola's areas is in proofs/stretch.stet.
 
 ## What's only tested
-- Which rule each stretch gets, its areas, and the rest of its error estimate. They're compared with calculus, and with a slow model in tests/model.tests. That includes that a parabola is given up only for the reasons above, and that a dip in one of its stretches rules it out for the other.
-- An estimate's area and its `kind`, and the exponential that a tail follows. They're compared with a slow model in tests/estimates.tests, which looks at one tick at a time.
+- Which rule each stretch gets, its areas, and the size of its error. They're compared with calculus, and with a slow model in tests/model.tests. That includes that a parabola is given up only for the reasons above, and that a dip in one of its stretches rules it out for the other.
+- An estimate's amount and its `kind`: that it holds its own reading's rate, or follows the exponential from the run's last three readings. They're compared with a slow model in tests/estimates.tests, which looks at one tick at a time.
 - That a reach doesn't change the moment for the measured amount.
 - That a change of units changes no rule, even for readings that are on the edge between two.
 - That no parabola dips at rates above 1e20, and that none rises above zero between readings that aren't positive.
@@ -153,4 +155,5 @@ The claims that compare two calls are in laws.stet, and the one on the area form
 - Finding where a rate changes sign, and that the checks on areas only take away rounding.
 - That every answer is finite.
 - That totals, estimates and moments with a range equal those of a curve whose readings were weeded by hand. tests/faults.tests compares them from one jump to the next.
+- That a range with just one limit has none on its other side.
 - The limit of 1e250 on rates, and the reason, index and wording of a refusal.

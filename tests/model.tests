@@ -87,6 +87,15 @@ fn dips(three: [Point]) -> Bool {
   })
 }
 
+fn with_specks_at_zero(three: [Point]) -> List<Point> {
+  three.map(point => {
+    is_speck = point.rate != 0.0 and three.any(other => other.rate / point.rate <= -100.0)
+    if is_speck { Point { ..point, rate: 0.0 } } else { point }
+  })
+}
+
+fn is_given_up(three: [Point]) -> Bool { dips(three) or dips(with_specks_at_zero(three)) }
+
 fn fit(points: [Point], at: Int) -> Fit {
   (start, end) = (points[at], points[at + 1])
   middle = (start.t + end.t) / 2.0
@@ -106,7 +115,9 @@ fn fit(points: [Point], at: Int) -> Fit {
   used = points[first..last + 1]
   if used.size == 2 { return :line(start, end) }
   (left, right) = (used.first_items(3), used.last_items(3))
-  if bend(left) * bend(right) <= 0.0 or dips(left) or dips(right) { return :line(start, end) }
+  if bend(left) * bend(right) <= 0.0 or is_given_up(left) or is_given_up(right) {
+    return :line(start, end)
+  }
 
   // By Simpson's rule, this parabola has the area of the polynomial through all that were used.
   :parabola(start, Point { t: middle, rate: through(used, middle) }, end)
@@ -216,6 +227,20 @@ test "a run that's mostly one stretch has the model's rules, areas and errors" (
     for at in 0..run.size {
       run[at].tick = tick
       tick += if at == long { 10 + rng.below(21) } else { 1 + rng.below(6) }
+    }
+
+    expect_as_in_model(run, edit rng)
+  }
+}
+
+test "a run with specks on both sides of zero has the model's rules, areas and errors" (seed: u64) {
+  var rng = random.new(seed)
+  for _ in 0..20 {
+    var run = random_run(edit rng)
+    for edit reading in run {
+      if rng.below(2) == 0 {
+        reading.rate = (rng.float() - 0.5) * 0.1.pow(5.0 * rng.float())
+      }
     }
 
     expect_as_in_model(run, edit rng)

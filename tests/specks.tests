@@ -1,5 +1,6 @@
 // An idle meter doesn't read exactly 0, and a speck past zero mustn't let a deep dip through.
-import areas { Curve, MeterRange, Rule }
+import areas { Curve, MeterRange, Reading, Rule }
+import random
 import ./helpers { series }
 
 // Returns the curve of some readings that are 60 ticks apart, from tick 0.
@@ -60,4 +61,30 @@ test "specks are judged among the readings that are kept" {
   expect rules(curve, 2) == [:trapezoid, :trapezoid]
   expect is_about(curve.total(60, 120).amount, -9.0)
   expect is_about(with_fault(10.0, 65535.0).total(60, 120).amount, -65.0)
+}
+
+// Returns the readings of a pump that starts and stops at uneven ticks. It idles within the noise
+// of zero, and runs at 100 to 100,000 times the noise.
+fn pump_readings(noise: F64, edit rng: random.Rng) -> List<Reading> {
+  var readings = List<Reading>(), tick = 0
+  for _ in 0..30 {
+    idle = 2.0 * rng.float() - 1.0
+    rate = if rng.below(3) == 0 { 10.0.pow(2.0 + 3.0 * rng.float()) } else { idle }
+    readings.push(Reading { tick, rate: noise * rate })
+    tick += 1 + rng.below(12)
+  }
+
+  readings
+}
+
+// This is the harm, whatever the rule. A parabola may magnify its readings' noise, by up to 2.6
+// times beside the closest neighbor that it uses, but the running rate must have no part in a dip.
+test "a pump that only runs one way never flows back by much more than its noise" (seed: u64) {
+  var rng = random.new(seed)
+  noise = each(0.01, -0.01, 1e-200, -1e240)
+  readings = pump_readings(noise, edit rng)
+  curve = Curve(readings, max_gap: 12)
+  for tick in 0..readings[readings.size - 1].tick {
+    expect curve.total(tick, tick + 1).amount / noise >= -3.0
+  }
 }

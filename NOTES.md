@@ -20,6 +20,8 @@
 14. The rate of a reading that's left out has no say in any answer. Changing it to another that's left out changes nothing.
 15. With no range, or with every reading inside it, none is left out, and the range changes no answer.
 16. A range is refused, before my readings are looked at, exactly if a limit isn't a number or the lowest is above the highest.
+17. I never get a parabola that would have been given up for crossing zero, had its specks read zero. That goes for the thinner sets too.
+18. If none of my kept readings is negative, or none is positive, there are no specks, and the rule for them changes no answer.
 
 ## Other rules
 - The time around a marked jump is uncovered, unless a pair of readings at its tick gives both rates.

@@ -52,6 +52,10 @@ A stretch is the time between two joined readings. It gets the first of these th
 2. **A parabola,** blended from the two that go through the stretch and a neighboring reading. A neighbor that's closer than a quarter of the stretch's length is ignored. There's no parabola if the two bend different ways, or if either is straight or would dip below zero between nonnegative readings. Touching zero isn't a dip.
 3. **A trapezoid.**
 
+**Specks.** An idle meter doesn't read exactly 0. Of the three readings that a parabola goes through, one is a speck if another is on the other side of zero, and at least 100 times as large. Exactly 100 times counts, in any unit. If the parabola through them with their specks put at zero would be given up for crossing zero, the real one is given up too, for both of its stretches. That goes for either sign, and for the thinner sets that give the error. Specks are put at zero only for this check, so lines, parabolas, decays and estimates use the rates as they were read.
+
+**A reading further past zero than that is taken as a real flow the other way, and a parabola may dip beside it.** With readings 60 ticks apart, 100, -1 and -1 get trapezoids and a total of 2,910, but 100, -1.1 and -1.1 get parabolas and 1,890.
+
 ## How the error is estimated
 Each stretch is fitted again with one of its readings and about half of those nearby left out, and the changes in area are added up.
 

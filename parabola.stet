@@ -6,6 +6,10 @@ import ./stretch { ticks_between }
 // closer by more than this factor is ignored.
 const max_crowding = 4.0
 
+// An idle meter doesn't read exactly 0. A reading is a speck, and no sign of a flow the other way,
+// beside one that's across zero from it and at least this many times as large.
+const speck_factor = 100.0
+
 // Returns the sag for the stretch that starts at `run[at]`, or none if it should be a straight
 // line.
 pub fn fit_sag(run: [Reading], at: Int) -> F64? {
@@ -41,18 +45,42 @@ pub fn fit_sag(run: [Reading], at: Int) -> F64? {
 }
 
 // Returns the bend of three readings, unless they're in line or their parabola invents a change of
-// sign.
+// sign, either as they were read or with their specks at zero.
 fn usable_bend(a: Reading, b: Reading, c: Reading) -> F64? {
+  :usable(bend) = judge(a, b, c) else return none
+
+  // Most readings have no speck, and needn't be judged twice.
+  zeroed = (zero_if_speck(a, b, c), zero_if_speck(b, a, c), zero_if_speck(c, a, b))
+  if zeroed != (a, b, c) and judge(zeroed.0, zeroed.1, zeroed.2) is :crosses_zero { return none }
+  bend
+}
+
+// What three readings make. A parabola that's usable holds its bend.
+type Verdict = in_line | crosses_zero | usable(F64)
+
+fn judge(a: Reading, b: Reading, c: Reading) -> Verdict {
   bend = bend_through(a, b, c)
   doubt = (doubt_in_slope(a, b) + doubt_in_slope(b, c)) / ticks_between(a, c)
-  if bend.abs() <= doubt { return none }
+  if bend.abs() <= doubt { return :in_line }
 
   // Rounding can push a parabola that only touches zero across it, so the second try eases it back.
   for tried in [bend, bend - doubt.copysign(bend)] {
-    if not crosses_zero(a, b, tried) and not crosses_zero(b, c, tried) { return tried }
+    if not crosses_zero(a, b, tried) and not crosses_zero(b, c, tried) { return :usable(tried) }
   }
 
-  none
+  :crosses_zero
+}
+
+// Returns one of a parabola's three readings, put at zero if it's a speck beside either other.
+fn zero_if_speck(reading: Reading, one: Reading, other: Reading) -> Reading {
+  is_speck = is_speck_beside(reading.rate, one.rate) or is_speck_beside(reading.rate, other.rate)
+  if is_speck { Reading { ..reading, rate: 0.0 } } else { reading }
+}
+
+// A tie counts, so this allows for rounding: 100 times 0.007 comes out a little above 0.7.
+fn is_speck_beside(rate: F64, other: F64) -> Bool {
+  (rate < 0.0 < other or other < 0.0 < rate)
+    and other.abs() >= speck_factor * (1.0 - rounding) * rate.abs()
 }
 
 // Returns the coefficient of the squared term, in the parabola through three readings.

@@ -42,7 +42,7 @@ test "the neighbors of a reading that's left out are joined across it" {
 test "with no range, a fault's code counts as a rate" {
   curve = Curve(with_fault(-9999.0), 100)
   expect curve.left_out() == []
-  expect curve.total(0, 40).amount.to_fixed(2) == "-83261.67"
+  expect curve.total(0, 40).amount.to_fixed(2) == "-99930.00"
 }
 
 test "leaving a reading out can make a gap too long" {

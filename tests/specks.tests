@@ -51,6 +51,11 @@ test "a parabola with a speck but no dip is kept, and goes through the rates as 
   expect is_about(curve.total(0, 120).amount, amount)
 }
 
+test "a parabola is kept if its specks at zero would leave it straight, or just touching zero" {
+  expect rules(each_minute([100.0, 50.0, -0.5]), 2) == [:parabola, :parabola]
+  expect rules(each_minute([100.0, -0.5, 100.0]), 2) == [:parabola, :parabola]
+}
+
 fn with_fault(first: F64, code: F64) -> Curve {
   readings = series([(0, first), (30, code), (60, -0.5), (120, 0.2)])
   Curve(readings, max_gap: 100, range: MeterRange(-5.0, 200.0))

@@ -81,6 +81,16 @@ test "round readings near a decay get the same rules and totals in any units" (s
   }
 }
 
+test "round readings near a speck's limit get the same rules and totals in any units" (seed: u64) {
+  var rng = random.new(seed)
+  levels = [0, 1, 7, 99, 100, 101, 700, 10_000]
+  for _ in 0..20 {
+    points =
+      random_ticks(edit rng).map(tick => (tick, levels[rng.below(8)] * (2 * rng.below(2) - 1)))
+    expect_same_in_other_units(points, edit rng)
+  }
+}
+
 test "any straight line gets trapezoids, in any units" (seed: u64) {
   var rng = random.new(seed)
   (level, slope) = (rng.below(10.pow(1 + rng.below(12))), rng.below(19) - 9)
@@ -111,4 +121,12 @@ test "a bend or a dip in the eleventh digit isn't put down to rounding" {
   big = 100_000_000_000
   expect converted([(0, big), (1, big), (2, big + 1)], scale, 60).rule_at(0) == :parabola
   expect converted([(0, big), (2, big), (4, 9 * big + 9)], scale, 60).rule_at(0) == :trapezoid
+}
+
+test "a reading that's too large for a speck in the eleventh digit isn't one" {
+  scale = each(1e-9, 1.0, -1e9)
+  big = 100_000_000_000
+  expect converted([(0, 100 * big), (1, -big), (2, -big)], scale, 60).rule_at(0) == :trapezoid
+  expect converted([(0, 100 * big), (1, -big - 1), (2, -big - 1)], scale, 60).rule_at(0)
+    == :parabola
 }

@@ -141,6 +141,7 @@ These hold with or without a range, and are about the readings that are kept. A 
 - **Running totals.** A running total, or the total in an arrival, is exactly what `total` gives for that window, estimates included.
 - **The moment,** for the measured amount and for the overall one. At the moment that you're given, the amount has been reached, and a tick earlier it hadn't. If the total reaches the amount at some tick, you're given a moment no later than the end of that tick's stretch or estimate. That last part rests on a check made on every call, which stops rounding from pushing an area past its peak.
 - **Dips.** Each parabola is checked for a dip as it's fitted, and no curve holds one that failed. For rates from 0 to 1e20, no part of one that passed has a negative area, apart from rounding of about 1e-11 of its rates for each tick.
+- **Specks.** Each parabola is checked again as it's fitted, with the specks that were found put at zero. One that fails is used for neither of its stretches, alone or in a blend. Among three readings with none negative, or none positive, that check changes nothing. Finding the specks is only tested.
 - **No negative amounts.** Nonnegative readings never give you a negative amount or estimate. This holds because each area is checked on every call, and held at zero if it's below.
 - **What's left out.** A curve is fitted to just the readings that are within its range, and `left_out` lists just the others, in order. Changing a rate that's left out to another that's left out changes nothing. A range that has every reading gives the same curve as no range, which leaves none out.
 - **No reading changes sides.** Whatever is left out, the first of a pair is never used after its jump, and a reading that's the rate after a jump is never used before it.
@@ -151,6 +152,7 @@ The claims that compare two calls are in laws.stet, and the one on a parabola's 
 
 ## What's only tested
 - Which rule each stretch gets, its areas, and the size of its error. They're compared with calculus, and with a slow model in tests/model.tests. That includes that a parabola is given up only for the reasons above, and that a dip in one of its stretches rules it out for the other.
+- Which readings are specks, and that the check with them at zero finds just the real dips. Also that a pump which runs at 100 times its noise or more never flows back by more than three times that noise.
 - An estimate's amount and its `kind`: that it holds its own reading's rate, or follows the exponential from the run's last three readings. They're compared with a slow model in tests/estimates.tests, which looks at one tick at a time.
 - That a reach doesn't change the moment for the measured amount.
 - That a change of units changes no rule, even for readings that are on the edge between two.

@@ -15,6 +15,16 @@ const speck_factor = 100.0
 pub fn fit_sag(run: [Reading], at: Int) -> F64? {
   require 0 <= at < run.size - 1
 
+  // Specks rule a parabola out for both of its stretches, wherever it would have been used.
+  spec ticks = ticks_between(run[at], run[at + 1])
+  claim if at >= 1 and ticks_between(run[at - 1], run[at]) * max_crowding >= ticks {
+    result is none or not specks_hide_a_dip(run[at - 1], run[at], run[at + 1])
+  }
+
+  claim if at + 2 < run.size and ticks_between(run[at + 1], run[at + 2]) * max_crowding >= ticks {
+    result is none or not specks_hide_a_dip(run[at], run[at + 1], run[at + 2])
+  }
+
   (start, end) = (run[at], run[at + 1])
   width = ticks_between(start, end)
   before = if at >= 1 { ticks_between(run[at - 1], start) } else { 0.0 }
@@ -47,12 +57,23 @@ pub fn fit_sag(run: [Reading], at: Int) -> F64? {
 // Returns the bend of three readings, unless they're in line or their parabola invents a change of
 // sign, either as they were read or with their specks at zero.
 fn usable_bend(a: Reading, b: Reading, c: Reading) -> F64? {
+  // Among readings of one sign, only the rates as they were read have a say.
+  spec rates = [a.rate, b.rate, c.rate]
+  claim if rates.all(rate => rate >= 0.0) or rates.all(rate => rate <= 0.0) {
+    identical(result, if judge(a, b, c) is :usable(bend) { some(bend) } else { none })
+  }
+
   :usable(bend) = judge(a, b, c) else return none
 
   // Most readings have no speck, and needn't be judged twice.
   zeroed = (zero_if_speck(a, b, c), zero_if_speck(b, a, c), zero_if_speck(c, a, b))
   if zeroed != (a, b, c) and judge(zeroed.0, zeroed.1, zeroed.2) is :crosses_zero { return none }
   bend
+}
+
+// The parabola would have been given up for crossing zero, had its specks read zero.
+spec fn specks_hide_a_dip(a: Reading, b: Reading, c: Reading) -> Bool {
+  judge(zero_if_speck(a, b, c), zero_if_speck(b, a, c), zero_if_speck(c, a, b)) is :crosses_zero
 }
 
 // What three readings make. A parabola that's usable holds its bend.

@@ -112,13 +112,18 @@ fn main() {
     Reading { tick: 10, rate: -9999.0 },
     Reading { tick: 20, rate: 2.0 },
   ]
-  curve = Curve(readings, max_gap: 100, range: MeterRange(0.0, 50.0))
+  curve = Curve(readings, max_gap: 100, range: MeterRange(-5.0, 200.0))
 
   Console.print("{curve.total(0, 20).amount} liters, without {curve.left_out()}")  // 40 and [1]
 }
 ```
 
-For just one limit, write `MeterRange(lowest: 0.0)` or `MeterRange(highest: 50.0)`.
+**Put the limits well clear of any honest reading, noise included.** The range above suits a meter that reads from 0 to about 100. An idle one may read -0.001, and a limit right at zero would leave those readings out and join the running ones across them. That can turn a total of 3,167 into 10,000, all covered and with an error of 0.
+
+**Look at `left_out()` before you trust a total.** Neither the error nor the uncovered ticks need show that readings were left out.
+
+For just one limit, write `MeterRange(lowest: -5.0)` or `MeterRange(highest: 200.0)`.
+- **A range limits readings,** and not the curve. A parabola between readings that are kept may go beyond it.
 - **The other readings** are treated as if one that's left out had never been taken. So its neighbors are joined across it, unless they're more than `max_gap` apart or a jump separates them, and estimates come from the readings that are kept. If all are left out, the curve covers nothing.
 - **A pair at a jump** is the one exception. If just its second reading is left out, the first is still the rate before the jump, and is never used after it. The time from there to the next reading that's kept is a gap for the jump.
 - **Readings are refused** in the same cases, and with the same index, whether or not they're in range. So a rate that's NaN, infinite or beyond 1e250 is refused, and not left out. `:rate_out_of_range` is about those, and never about the meter's range.

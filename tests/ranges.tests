@@ -70,6 +70,23 @@ test "a range can be just a highest rate, or just a lowest" {
   expect floored.left_out() == [0] and floored.total(0, 20).amount == 375.0
 }
 
+test "a limit at zero leaves an idle meter's readings out, and only the list of them shows it" {
+  rates = List.filled_by(11, at => if 2 <= at <= 8 { -0.001 } else { 100.0 })
+  readings = series(List.filled_by(11, at => (10 * at, rates[at])))
+  clear = Curve(readings, 100, range: MeterRange(lowest: -1.0))
+  expect clear.left_out() == [] and clear.total(0, 100).amount.to_fixed(2) == "3166.60"
+
+  tight = Curve(readings, 100, range: MeterRange(lowest: 0.0))
+  expect tight.left_out() == [2, 3, 4, 5, 6, 7, 8]
+  expect tight.total(0, 100) == Total { amount: 10_000.0, error: 0.0, covered: 100 }
+}
+
+test "a parabola may go beyond the range that its readings are in" {
+  readings = series([(0, 0.0), (25, 100.0), (125, 100.0), (150, 0.0)])
+  curve = Curve(readings, 100, range: MeterRange(-5.0, 120.0))
+  expect curve.total(25, 125).amount.to_fixed(2) == "15333.33"
+}
+
 test "if one reading is kept, or none, nothing is covered" {
   one = Curve(rising(), 100, range: MeterRange(25.0, 25.0))
   expect one.left_out() == [0, 2] and one.total(0, 20) == Total { uncovered: 20 }

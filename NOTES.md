@@ -45,7 +45,7 @@
 - An overlong gap is split at the middle whenever its reason is `:too_long`. That includes one with a jump at its start, or with a pair at its end, since both of its readings reach into it.
 - A backward estimate stops at the middle of an overlong gap even if the run before it has no tail to fill the other half.
 - A reading of zero is held like any other, so its ticks are estimated and listed, with an amount of 0.
-- A tail's "strictly falling" is exact, with no allowance for rounding. Three readings that barely fall give a tail that's all but steady.
+- A tail's "strictly falling" is exact, with no allowance for rounding.
 - A tail is estimated for its whole reach, even after its rate has shrunk to nothing.
 - If only the first of a pair is kept, the time from it to the next reading that's kept is a gap for the jump, however short or long. Only that next reading reaches into it.
 - A pattern that takes a `Total` apart has to name its two estimated fields too, or end with `..`. Printing a whole `Total` shows them.

@@ -94,7 +94,9 @@ Each run's last reading is held steady forward, and its first reading backward, 
 - A single reading at a jump's tick is the rate after it, so it reaches only forward. Of a pair, the first reaches only backward and the second only forward.
 - In an overlong gap with no jump, each side stops at the middle. If the gap's length is odd, the earlier reading may have the extra tick. In a gap with a jump, the middle doesn't matter.
 
-**Tails.** With `decaying_tails: true`, no reading is held forward. If a run's last three readings are all positive and strictly falling, or all negative and strictly rising, its forward estimate follows the exponential through the first and last of those three, whatever rules its stretches got. Any other run, or one of under three readings, has no forward estimate. Tails stop where a held reading would, and backward estimates are as above. For a whole tail, give a huge reach, such as `1 << 62`. That holds the first reading backward just as far, so start the window at that reading, or mark a jump there.
+**Tails.** With `decaying_tails: true`, no reading is held forward. If a run's last three readings are all positive and strictly falling, or all negative and strictly rising, its forward estimate follows the exponential through the first and last of those three, whatever rules its stretches got. Any other run, or one of under three readings, has no forward estimate. Tails stop where a held reading would, and backward estimates are as above.
+
+**Readings that barely fall, even by noise, give a huge tail, and only the reach limits it.** Rates of 10.02, 10.01 and 10.0, 60 ticks apart, measure 1,201, and their whole tail is 600,600. So give a reach no longer than you'd trust the flow to go on unmeasured. It also holds the first reading backward just as far, so start the window at that reading, or mark a jump there.
 
 A window that takes part of an estimate gets the area over just that part. The moment for the overall amount may fall in estimated time, even after the last reading.
 

@@ -78,6 +78,13 @@ test "a backward estimate doesn't take the half of a gap that has no tail" {
     == [Estimate { from: 101, to: 201, reading_tick: 201, kind: :held, amount: 200.0 }]
 }
 
+test "readings that barely fall give a huge tail, which only the reach limits" {
+  noise = [(0, 10.02), (60, 10.01), (120, 10.0)]
+  whole = with_tails(noise, 1 << 62).total(0, last_tick)
+  expect whole.amount.round() == 1201.0 and whole.estimated_amount.round() == 600_600.0
+  expect with_tails(noise, 60).total(0, last_tick).estimated_amount.round() == 600.0
+}
+
 test "a tail keeps its precision when its readings barely fall" {
   step = 2.0.powi(-51)
   curve = with_tails([(0, 3.0 + 2.0 * step), (1, 3.0 + step), (2, 3.0)], Int.max_value())

@@ -58,6 +58,7 @@ fn main() {
 
   check_estimates(readings, jumps)
   check_tails()
+  check_specks(ticks)
   check_range(readings)
 }
 
@@ -93,6 +94,24 @@ fn check_tails() {
     }
 
     Console.print("tails with a reach of {reach}: {Clock.monotonic() - started}")
+  }
+}
+
+// A pump runs at 100 for five readings, and then idles for five with noise of up to 0.01.
+fn check_specks(ticks: [Tick]) {
+  var rng = random.new(2), readings = List<Reading>()
+  for at, tick in ticks {
+    level = if at % 10 < 5 { 100.0 } else { 0.0 }
+    readings.push(Reading { tick, rate: level + 0.02 * (rng.float() - 0.5) })
+  }
+
+  started = Clock.monotonic()
+  curve = Curve(readings, max_gap: 1000)
+  Console.print("fit with specks: {Clock.monotonic() - started}")
+
+  for at in 1..count {
+    total = curve.total(ticks[at - 1], ticks[at])
+    check(total.amount >= -0.03 * F64(total.covered), "an idle stretch")
   }
 }
 

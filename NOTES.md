@@ -1,7 +1,7 @@
 # Notes
 
 ## Open questions about the spec
-- If the range leaves out the second of a pair at a jump and keeps the first, should the first stay the rate before the jump? It does now. Taking the second as never taken would make the first a single reading, and so the rate after the jump, against rules 2, 8 and 9. With (0, 8), (10, 8), (10, -9999), (20, 1) and a jump at 10, 0 to 10 is covered with 80, and 10 to 20 is a gap. With that reading deleted by hand, 0 to 10 is the gap, and 10 to 20 gets 45 from a line that starts at 8.
+None.
 
 ## Rules that must always hold
 1. Covered and uncovered ticks add up exactly to my window's length.

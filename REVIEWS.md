@@ -36,3 +36,6 @@ These follow the rules as they're written too. The numbers go on from the list a
 8. **A lowest rate of 0 can turn idle time into full flow, with an error of 0.** It's the obvious cure for 7, and README.md shows it. Take 100 at ticks 0, 10, 90 and 100, and -0.001 at every tenth tick from 20 to 80, with a longest gap of 100. With no range the total is 3,167. With `MeterRange(lowest: 0.0)` it's **10,000**, all covered, with an error of 0, and only `left_out` shows why. Should README.md advise a lowest rate a little below zero, or a total say that readings were left out of its window?
 9. **An amount can be more than the meter's range allows.** (0, 0), (25, 100), (125, 100), (150, 0), with a range of 0 to 100, give 15,333 from 25 to 125. That's a mean rate of 153 between two readings of 100, with an error of 9,333. Should a parabola that leaves the range fall back to straight lines? That would go against rule 15 in NOTES.md.
 10. **A speck in one reading can switch a decay on or off, and more than double a total.** (0, 100), (60, 1), (120, 0.001) give 1,299, but with a last reading of 0 they give 3,060. And unlike a parabola, a decay trusts a neighbor however close it is: (0, 100), (1, 99.5), (1000, 0.6) give 19,431, and with 99.6 they give 50,150. The error is large in all four. Should a decay be allowed to end at 0, and ignore a neighbor that's too close?
+
+## 2027-01-08, the owner's answers
+All ten questions above are settled. Question 7 led to the rule for specks. The others change no answer, and README.md now warns of 3, 8 and 9. For 6, the first of a pair stays the rate before its jump.

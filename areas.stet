@@ -211,8 +211,10 @@ pub fn Curve.total(self, from: Tick, to: Tick) -> Total fails BackwardWindow {
     invariant total.accounts_for(from, if at == 0 { from } else { min(to, spans[at - 1].to()) })
     invariant total.is_total_of(spans[..at], from, to)
 
-    // Neither amount goes below zero on the way.
+    // The measured amount doesn't go below zero on the way.
     invariant if is_nonnegative(@spans, from, to) { not (total.amount < 0.0) }
+
+    // Nor does the estimated one.
     invariant if has_nonnegative_holes(@spans) { not (total.estimated_amount < 0.0) }
 
     proof timeline.adds_next_span(spans, at, from, to)  // This keeps the proof quick.

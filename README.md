@@ -159,7 +159,7 @@ The claims that compare two calls are in laws.stet, and the one on a parabola's 
 
 ## What's only tested
 - Which rule each stretch gets, its areas, and the size of its error. They're compared with calculus, and with a slow model in tests/model.tests. That includes that a parabola is given up only for the reasons above, and that a dip in one of its stretches rules it out for the other.
-- Which readings are specks, and that the check with them at zero finds just the real dips. Also that a pump which runs at 100 times its noise or more never flows back by more than three times that noise.
+- Which readings are specks, and that the check with them at zero finds just the real dips. Also that a pump never flows back by more than three times its noise, if each reading is either within that noise of zero or at least 100 times it.
 - An estimate's amount and its `kind`: that it holds its own reading's rate, or follows the exponential from the run's last three readings. They're compared with a slow model in tests/estimates.tests, which looks at one tick at a time.
 - That a reach doesn't change the moment for the measured amount.
 - That a change of units changes no rule, even for readings that are on the edge between two.

@@ -3,6 +3,7 @@ import areas { Curve, MeterRange, Reading, Tick }
 import random
 
 const count = 1_000_000
+const last_tick = (1 << 62) - 1
 const period = 50_000.0
 
 fn rate(tick: Int) -> F64 { 2.0 + (F64(tick) / period).sin() }
@@ -89,7 +90,7 @@ fn check_tails() {
     curve = Curve(dose, max_gap: 1, jumps: [0], reach: reach, decaying_tails: true)
     started = Clock.monotonic()
     for at in 0..count / 10 {
-      check(curve.total(-at, (1 << 62) - 1).overall().is_near(1.0 / 2.0.ln(), 1e-12), "the tail")
+      check(curve.total(-at, last_tick).overall().is_near(1.0 / 2.0.ln(), 1e-12), "the tail")
       check(curve.when_reached(-at, 1.44, :overall)?.tick == 10, "the moment in the tail")
     }
 

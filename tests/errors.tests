@@ -1,6 +1,6 @@
 import areas { Curve, Reading }
 import random
-import ./helpers { joined, sampled, series }
+import ./helpers { joined, sampled, series, two_places }
 
 fn wave(t: F64) -> F64 { 2.0 + (t / 1000.0).sin() }
 
@@ -59,51 +59,48 @@ test "the estimate sees past a burst of readings" {
   expect 100.0 < true_error(curve, 3000) <= curve.total(0, 3000).error
 }
 
-// Checks a window's amount and error to two places.
-fn expect_total(curve: Curve, from: Int, to: Int, amount: F64, error: F64) {
-  total = curve.total(from, to)
-  expect total.amount.to_fixed(2) == amount.to_fixed(2)
-  expect total.error.to_fixed(2) == error.to_fixed(2)
-}
-
 test "a long stretch between equal readings has an error if its run's ends differ" {
   sign = each(1.0, -1.0)
   curve = joined([(0, 0.0), (20, sign * 64.0), (120, sign * 64.0), (140, 0.0)])
-  expect_total(curve, 20, 120, amount: sign * 6400.0, error: 2666.67)
-  expect_total(curve, 20, 70, amount: sign * 3200.0, error: 1333.33)
-  expect_total(curve, 0, 140, amount: sign * 7751.11, error: 3804.44)
+  (from, to, amount, error) =
+    each((20, 120, 6400.0, 2666.67), (20, 70, 3200.0, 1333.33), (0, 140, 7751.11, 3804.44))
+  total = curve.total(from, to)
+  expect total.amount.is_near(sign * amount, two_places) and total.error.is_near(error, two_places)
 }
 
 test "a long stretch's error comes from whichever end of its run differs more" {
   (first, last) = each((40.0, 16.0), (16.0, 40.0))
-  curve = joined([(0, first), (20, 64.0), (120, 64.0), (140, last)])
-  expect_total(curve, 20, 120, amount: 6400.0, error: 2000.0)
+  total = joined([(0, first), (20, 64.0), (120, 64.0), (140, last)]).total(20, 120)
+  expect total.amount.is_near(6400.0, two_places) and total.error.is_near(2000.0, two_places)
 }
 
 test "a long stretch is compared with the end of its run, and not with its neighbor" {
-  curve = joined([(0, 10.0), (100, 10.0), (110, 4.0), (125, 0.0)])
-  expect_total(curve, 0, 100, amount: 1000.0, error: 400.0)
+  total = joined([(0, 10.0), (100, 10.0), (110, 4.0), (125, 0.0)]).total(0, 100)
+  expect total.amount.is_near(1000.0, two_places) and total.error.is_near(400.0, two_places)
 }
 
 test "a long stretch's error is measured from its own rule's amount" {
-  curve = joined([(0, 10.0), (100, 10.0), (140, 3.0)])
-  expect_total(curve, 0, 100, amount: 1208.33, error: 458.33)
+  total = joined([(0, 10.0), (100, 10.0), (140, 3.0)]).total(0, 100)
+  expect total.amount.is_near(1208.33, two_places) and total.error.is_near(458.33, two_places)
 }
 
 test "a long stretch is still compared with each reading held steady" {
-  curve = joined([(0, 10.0), (100, 20.0), (120, 22.0)])
-  expect_total(curve, 0, 100, amount: 1500.0, error: 500.0)
+  total = joined([(0, 10.0), (100, 20.0), (120, 22.0)]).total(0, 100)
+  expect total.amount.is_near(1500.0, two_places) and total.error.is_near(500.0, two_places)
 }
 
 test "a long stretch isn't compared with a reading beyond a jump" {
   readings = series([(0, 0.0), (20, 64.0), (120, 64.0), (140, 0.0)])
-  expect_total(Curve(readings, 1000, jumps: [130]), 20, 120, amount: 6400.0, error: 2666.67)
-  expect_total(Curve(readings, 1000, jumps: [10, 130]), 20, 120, amount: 6400.0, error: 0.0)
+  one_jump = Curve(readings, 1000, jumps: [130]).total(20, 120)
+  expect one_jump.amount.is_near(6400.0, two_places) and one_jump.error.is_near(2666.67, two_places)
+
+  two_jumps = Curve(readings, 1000, jumps: [10, 130]).total(20, 120)
+  expect two_jumps.amount == 6400.0 and two_jumps.error == 0.0
 }
 
 test "a stretch that can be thinned isn't compared with the end of its run" {
-  curve = joined([(0, 10.0), (100, 10.0), (110, 10.0), (160, 2.0), (170, 0.0)])
-  expect_total(curve, 0, 100, amount: 1000.0, error: 250.0)
+  total = joined([(0, 10.0), (100, 10.0), (110, 10.0), (160, 2.0), (170, 0.0)]).total(0, 100)
+  expect total.amount.is_near(1000.0, two_places) and total.error.is_near(250.0, two_places)
 }
 
 // One and a half times each of these lengths is too fine for a float.

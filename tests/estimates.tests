@@ -1,8 +1,6 @@
 import areas { Arrival, BackwardWindow, Curve, Estimate, Gap, NotANumber, Reach, Tick, Total }
-import ./helpers { Sample, SampleReach, SampleTick, series }
-
-fn held(from: Tick, to: Tick, reading_tick: Tick, amount: F64) -> Estimate {
-  Estimate { from, to, reading_tick, kind: :held, amount }
+import ./helpers {
+  Sample, SampleReach, SampleTick, expect_estimates, first_tick, held, last_tick, series,
 }
 
 // A pump that's turned down somewhere between ticks 10 and 20.
@@ -78,9 +76,9 @@ test "a reading that's joined to no other reaches both ways" {
 }
 
 test "the greatest reach stops at the ends of time" {
-  (first, last) = (-(1 << 62), (1 << 62) - 1)
-  curve = Curve(series([(each(first, last), 1.0)]), max_gap: 0, reach: Int.max_value())
-  expect curve.estimates(first, last).map(part => (part.from, part.to)) == [(first, last)]
+  curve = Curve(series([(each(first_tick, last_tick), 1.0)]), max_gap: 0, reach: Int.max_value())
+  expect curve.estimates(first_tick, last_tick).map(part => (part.from, part.to))
+    == [(first_tick, last_tick)]
 }
 
 test "a total keeps its estimates apart from what was measured" {
@@ -250,12 +248,7 @@ fn expect_as_in_model(
     }
   }
 
-  listed = sample.reaching(reach, decaying_tails).estimates(from, to)
-  expect listed.size == expected.size
-  for at, estimate in listed {
-    expect estimate == Estimate { ..expected[at], amount: estimate.amount }
-    expect estimate.amount.is_near(expected[at].amount, 1e-10)
-  }
+  expect_estimates(sample.reaching(reach, decaying_tails).estimates(from, to), expected, 1e-10)
 }
 
 test "estimates agree with a look at single ticks" (

@@ -1,4 +1,5 @@
 import areas { Curve, MaxGap, Reach, Reading, Tick }
+import ./helpers { first_tick, last_tick }
 
 type Magnitude = zero | tiniest | tiny | one | almost_one | huge | greatest
 
@@ -74,8 +75,7 @@ test "extreme ticks, rates and reaches give finite estimates" (
   expect signed or curve.estimates(from, to).all(estimate => estimate.amount >= 0.0)
 
   // With ticks this fine, rounding can move the moment within its stretch or estimate.
-  estimate =
-    curve.estimates(-(1 << 62), (1 << 62) - 1).first_where(part => part.from < to <= part.to)
+  estimate = curve.estimates(first_tick, last_tick).first_where(part => part.from < to <= part.to)
   end = estimate?.to else readings.first_where(reading => reading.tick >= to)?.tick else to
   arrival = curve.when_reached(from, total.overall(), :overall)
   expect arrival is some(found) and found.tick <= end

@@ -1,6 +1,6 @@
 // How readings that are left out meet jumps, gaps and estimates.
-import areas { Curve, Estimate, Gap, MeterRange, Reading, Total }
-import ./helpers { Sample, SampleReach, series }
+import areas { Curve, Gap, MeterRange, Reading, Total }
+import ./helpers { Sample, SampleReach, held, series }
 
 // A pump that's turned down at tick 10, where the meter gives the rates before and after.
 fn pump(before: F64, after: F64, max_gap: Int = 100) -> Curve {
@@ -12,16 +12,14 @@ test "the rate before a jump isn't used after it when the second of its pair is 
   curve = pump(8.0, -9999.0, max_gap: each(10, 100))
   expect curve.total(0, 10) == Total { amount: 80.0, covered: 10 }
   expect curve.left_out() == [2] and curve.gaps(0, 40) == [Gap { from: 10, to: 30, reason: :jump }]
-  expect curve.estimates(0, 40)
-    == [Estimate { from: 10, to: 30, reading_tick: 30, kind: :held, amount: 20.0 }]
+  expect curve.estimates(0, 40) == [held(10, 30, 30, 20.0)]
 }
 
 test "the rate after a jump isn't used before it when the first of its pair is left out" {
   curve = pump(-9999.0, 1.0)
   expect curve.total(10, 40) == Total { amount: 30.0, covered: 30 }
   expect curve.left_out() == [1] and curve.gaps(0, 40) == [Gap { from: 0, to: 10, reason: :jump }]
-  expect curve.estimates(0, 40)
-    == [Estimate { from: 0, to: 10, reading_tick: 0, kind: :held, amount: 80.0 }]
+  expect curve.estimates(0, 40) == [held(0, 10, 0, 80.0)]
 }
 
 test "a jump stays when both of its pair are left out" {

@@ -1,4 +1,30 @@
-import areas { Curve, Reading, Tick }
+import areas { Curve, Estimate, Reading, Tick }
+
+// The ends of time.
+pub const first_tick = -(1 << 62)
+pub const last_tick = (1 << 62) - 1
+
+// A figure that isn't exact is compared by `is_near`. This is the tolerance for one that's written
+// to two decimal places.
+pub const two_places = 0.005
+
+// The amounts have to be near the expected ones, and all else has to be equal.
+pub fn expect_estimates(listed: [Estimate], expected: [Estimate], tolerance: F64 = two_places) {
+  expect listed.size == expected.size
+  for at, estimate in listed {
+    expect estimate == Estimate { ..expected[at], amount: estimate.amount }
+    expect estimate.amount.is_near(expected[at].amount, tolerance)
+  }
+}
+
+pub fn held(from: Tick, to: Tick, reading_tick: Tick, amount: F64) -> Estimate {
+  Estimate { from, to, reading_tick, kind: :held, amount }
+}
+
+// A tail always starts at its reading.
+pub fn tail(from: Tick, to: Tick, amount: F64) -> Estimate {
+  Estimate { from, to, reading_tick: from, kind: :decay, amount }
+}
 
 pub fn series(points: [(Int, F64)]) -> List<Reading> {
   points.map(((tick, rate)) => Reading { tick, rate })

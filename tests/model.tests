@@ -3,6 +3,7 @@
 // a dip by looking at the parabola's vertex.
 import areas { Curve, Reading, Rule }
 import random
+import ./helpers { first_tick }
 
 // A parabola is given by three of its points.
 data Point { t: F64, rate: F64 }
@@ -253,7 +254,7 @@ test "a change of units or of the clock's zero changes no rule and no total" (se
   var rng = random.new(seed)
   run = random_run(edit rng)
   (scale, stretch_by) = each((2.0.powi(800), 1 << 50), (2.0.powi(-600), 1), (1.0, 1 << 30))
-  origin = each(-(1 << 62), 1_800_000_000_000_000_001)
+  origin = each(first_tick, 1_800_000_000_000_000_001)
   moved = run.map(reading => Reading {
     tick: origin + reading.tick * stretch_by,
     rate: reading.rate * scale,

@@ -1,5 +1,5 @@
-import areas { BadRange, BadReadings, Curve, Estimate, Gap, MeterRange, Reading, Total }
-import ./helpers { series }
+import areas { BadRange, BadReadings, Curve, Gap, MeterRange, Reading, Total }
+import ./helpers { expect_estimates, held, series, tail, two_places }
 
 test "a range has its limits, and nothing beyond them" {
   range = MeterRange(0.0, 50.0)
@@ -42,7 +42,7 @@ test "the neighbors of a reading that's left out are joined across it" {
 test "with no range, a fault's code counts as a rate" {
   curve = Curve(with_fault(-9999.0), 100)
   expect curve.left_out() == []
-  expect curve.total(0, 40).amount.to_fixed(2) == "-99930.00"
+  expect curve.total(0, 40).amount.is_near(-99_930.0, two_places)
 }
 
 test "leaving a reading out can make a gap too long" {
@@ -50,10 +50,7 @@ test "leaving a reading out can make a gap too long" {
   total = curve.total(0, 40)
   expect (total.amount, total.covered, total.uncovered, total.overall()) == (40.0, 20, 20, 56.0)
   expect curve.gaps(0, 40) == [Gap { from: 10, to: 30, reason: :too_long }]
-  expect curve.estimates(0, 40) == [
-    Estimate { from: 10, to: 14, reading_tick: 10, kind: :held, amount: 8.0 },
-    Estimate { from: 26, to: 30, reading_tick: 30, kind: :held, amount: 8.0 },
-  ]
+  expect curve.estimates(0, 40) == [held(10, 14, 10, 8.0), held(26, 30, 30, 8.0)]
 }
 
 test "a reading that's exactly at a limit is kept" {
@@ -74,7 +71,7 @@ test "a limit at zero leaves an idle meter's readings out, and only the list of 
   rates = List.filled_by(11, at => if 2 <= at <= 8 { -0.001 } else { 100.0 })
   readings = series(List.filled_by(11, at => (10 * at, rates[at])))
   clear = Curve(readings, 100, range: MeterRange(lowest: -1.0))
-  expect clear.left_out() == [] and clear.total(0, 100).amount.to_fixed(2) == "3166.60"
+  expect clear.left_out() == [] and clear.total(0, 100).amount.is_near(3166.60, two_places)
 
   tight = Curve(readings, 100, range: MeterRange(lowest: 0.0))
   expect tight.left_out() == [2, 3, 4, 5, 6, 7, 8]
@@ -84,7 +81,7 @@ test "a limit at zero leaves an idle meter's readings out, and only the list of 
 test "a parabola may go beyond the range that its readings are in" {
   readings = series([(0, 0.0), (25, 100.0), (125, 100.0), (150, 0.0)])
   curve = Curve(readings, 100, range: MeterRange(-5.0, 120.0))
-  expect curve.total(25, 125).amount.to_fixed(2) == "15333.33"
+  expect curve.total(25, 125).amount.is_near(15_333.33, two_places)
 }
 
 test "if one reading is kept, or none, nothing is covered" {
@@ -101,10 +98,8 @@ test "a decay and its tail come from the readings that are kept" {
   readings = series([(0, 80.0), (10, 40.0), (15, 65535.0), (20, 20.0), (25, 65535.0)])
   curve = Curve(readings, 100, reach: 10, decaying_tails: true, range: MeterRange(0.0, 100.0))
   expect curve.left_out() == [2, 4] and curve.rule_at(15) == :decay
-  expect curve.total(0, 30).amount.to_fixed(2) == "865.62"
-  expect curve.estimates(0, 30) is [tail]
-    and tail == Estimate { from: 20, to: 30, reading_tick: 20, kind: :decay, amount: tail.amount }
-    and tail.amount.to_fixed(2) == "144.27"
+  expect curve.total(0, 30).amount.is_near(865.62, two_places)
+  expect_estimates(curve.estimates(0, 30), [tail(20, 30, 144.27)])
 }
 
 test "a jump still separates the neighbors of a reading that's left out" {

@@ -1,6 +1,6 @@
 import areas { Arrival, Curve, NotANumber, Reading, Total }
 import random
-import ./helpers { Sample, SampleReach, SampleTick, joined, sampled, series }
+import ./helpers { Sample, SampleReach, SampleTick, first_tick, joined, last_tick, sampled, series }
 
 test "an amount is reached at the first whole tick that has it" {
   curve = joined([(0, 2.0), (49, 2.0)])
@@ -49,8 +49,8 @@ test "the very peak is caught in a long stretch, at any scale" {
 }
 
 test "the longest stretch is searched" {
-  curve = joined([(-(1 << 62), 1.0), ((1 << 62) - 1, 1.0)])
-  expect curve.when_reached(-(1 << 62), 1e15)?.tick == -(1 << 62) + 1_000_000_000_000_000
+  curve = joined([(first_tick, 1.0), (last_tick, 1.0)])
+  expect curve.when_reached(first_tick, 1e15)?.tick == first_tick + 1_000_000_000_000_000
 }
 
 // The target is a total that the curve has at some tick, which makes a tie, or is a little beyond

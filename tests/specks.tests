@@ -1,7 +1,7 @@
 // An idle meter doesn't read exactly 0, and a speck past zero mustn't let a deep dip through.
 import areas { Curve, MeterRange, Reading, Rule }
 import random
-import ./helpers { series }
+import ./helpers { series, two_places }
 
 // Returns the curve of some readings that are 60 ticks apart, from tick 0.
 fn each_minute(rates: [F64]) -> Curve {
@@ -12,43 +12,41 @@ fn rules(curve: Curve, stretches: Int) -> List<Rule> {
   List.filled_by(stretches, at => curve.rule_at(60 * at) else panic("the stretch is covered"))
 }
 
-fn is_about(figure: F64, expected: F64) -> Bool { figure.is_near(expected, 1e-9) }
-
 test "an idle meter that reads a speck past zero gets straight lines" {
   sign = each(1.0, -1.0)
   curve = each_minute([100.0, -0.001, 0.001, 100.0].map(rate => sign * rate))
   expect rules(curve, 3) == [:trapezoid, :trapezoid, :trapezoid]
-  expect curve.total(60, 120).amount == 0.0 and is_about(curve.total(60, 120).error, 1500.045)
-  expect is_about(curve.total(0, 180).amount, sign * 6000.0)
+  expect curve.total(60, 120).amount == 0.0 and curve.total(60, 120).error.is_near(1500.045, 1e-9)
+  expect curve.total(0, 180).amount.is_near(sign * 6000.0, 1e-9)
   expect curve.when_reached(0, sign * 2900.0)?.tick == 50
 }
 
 test "specks rule a parabola out for both of its stretches, and for no others" {
   curve = each_minute([100.0, 100.0, -0.02, -0.03, -0.01])
   expect rules(curve, 4) == [:parabola, :trapezoid, :trapezoid, :parabola]
-  expect is_about(curve.total(120, 180).amount, -1.5)
-  expect is_about(curve.total(180, 240).amount, -1.35)
-  expect curve.total(180, 240).error.to_fixed(2) == "0.60"
+  expect curve.total(120, 180).amount.is_near(-1.5, 1e-9)
+  expect curve.total(180, 240).amount.is_near(-1.35, 1e-9)
+  expect curve.total(180, 240).error.is_near(0.60, two_places)
 }
 
 test "a reading of exactly a hundredth of one across zero is a speck" {
   (running, idle, amount) = each((100.0, -1.0, 2910.0), (0.7, -0.007, 20.37))
   curve = each_minute([running, idle, idle])
   expect rules(curve, 2) == [:trapezoid, :trapezoid]
-  expect is_about(curve.total(0, 120).amount, amount)
+  expect curve.total(0, 120).amount.is_near(amount, 1e-9)
 }
 
 test "a reading further past zero is a real flow the other way" {
   curve = each_minute([100.0, -1.1, -1.1])
   expect rules(curve, 2) == [:parabola, :parabola]
-  expect is_about(curve.total(0, 120).amount, 1890.0)
+  expect curve.total(0, 120).amount.is_near(1890.0, 1e-9)
 }
 
 test "a parabola with a speck but no dip is kept, and goes through the rates as they were read" {
   (middle, last, amount) = each((40.0, -0.5, 5190.0), (-0.5, -60.0, 760.0))
   curve = each_minute([100.0, middle, last])
   expect rules(curve, 2) == [:parabola, :parabola]
-  expect is_about(curve.total(0, 120).amount, amount)
+  expect curve.total(0, 120).amount.is_near(amount, 1e-9)
 }
 
 test "a parabola is kept if its specks at zero would leave it straight, or just touching zero" {
@@ -64,8 +62,8 @@ fn with_fault(first: F64, code: F64) -> Curve {
 test "specks are judged among the readings that are kept" {
   curve = with_fault(100.0, -9999.0)
   expect rules(curve, 2) == [:trapezoid, :trapezoid]
-  expect is_about(curve.total(60, 120).amount, -9.0)
-  expect is_about(with_fault(10.0, 65535.0).total(60, 120).amount, -65.0)
+  expect curve.total(60, 120).amount.is_near(-9.0, 1e-9)
+  expect with_fault(10.0, 65535.0).total(60, 120).amount.is_near(-65.0, 1e-9)
 }
 
 // Returns the readings of a pump that starts and stops at uneven ticks. It idles within the noise

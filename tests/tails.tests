@@ -1,51 +1,43 @@
-import areas { Curve, Estimate, Reach, Tick }
-import ./helpers { series }
+import areas { Curve, Reach, Tick }
+import ./helpers { expect_estimates, held, last_tick, series, tail, two_places }
 
-const last_tick = (1 << 62) - 1
+// This goes from any of these readings to the end of time.
+const endless = last_tick + 1
 
 fn with_tails(points: [(Int, F64)], reach: Reach, jumps: [Tick] = []) -> Curve {
   Curve(series(points), max_gap: 100, jumps: jumps, reach: reach, decaying_tails: true)
-}
-
-// Returns a window's estimates, with their amounts rounded to two places.
-fn rounded(curve: Curve, from: Tick, to: Tick) -> List<Estimate> {
-  curve.estimates(from, to).map(part => Estimate { ..part, amount: part.amount.round_to(2) })
 }
 
 const dose: List<(Int, F64)> = [(0, 80.0), (10, 40.0), (20, 20.0)]
 
 test "a dose's whole tail is estimated" {
   sign = each(1.0, -1.0)
-  curve = with_tails(dose.map(((tick, rate)) => (tick, sign * rate)), 1 << 62, jumps: [0])
-  expect curve.total(0, 30).amount.round_to(2) == sign * 865.62
-  expect rounded(curve, 0, 30)
-    == [Estimate { from: 20, to: 30, reading_tick: 20, kind: :decay, amount: sign * 144.27 }]
-  expect curve.total(30, 40).estimated_amount.round_to(2) == sign * 72.13
+  curve = with_tails(dose.map(((tick, rate)) => (tick, sign * rate)), endless, jumps: [0])
+  expect curve.total(0, 30).amount.is_near(sign * 865.62, two_places)
+  expect_estimates(curve.estimates(0, 30), [tail(20, 30, sign * 144.27)])
+  expect curve.total(30, 40).estimated_amount.is_near(sign * 72.13, two_places)
 
   whole = curve.total(-5, last_tick)
-  expect whole.estimated_amount.round_to(2) == sign * 288.54
-  expect whole.overall().round_to(2) == sign * 1154.16
+  expect whole.estimated_amount.is_near(sign * 288.54, two_places)
+  expect whole.overall().is_near(sign * 1154.16, two_places)
   expect whole.estimated_ticks == last_tick - 20
 }
 
 test "an amount is reached in a tail, unless the whole tail falls short" {
-  curve = with_tails(dose, 1 << 62, jumps: [0])
+  curve = with_tails(dose, endless, jumps: [0])
   expect curve.when_reached(0, 1100.0, :overall)?.tick == 45
   expect curve.when_reached(0, 1200.0, :overall) is none
 }
 
 test "without tails, a dose's last reading is held" {
-  curve = Curve(series(dose), max_gap: 100, jumps: [0], reach: 1 << 62)
+  curve = Curve(series(dose), max_gap: 100, jumps: [0], reach: endless)
   expect curve.total(20, 30).estimated_amount == 200.0
 }
 
 test "a tail goes through the first and last of three readings, whatever their rules" {
   curve = with_tails([(0, 80.0), (10, 50.0), (20, 20.0)], 10)
   expect curve.rule_at(each(0, 10)) == :trapezoid
-  expect rounded(curve, -10, 30) == [
-    Estimate { from: -10, to: 0, reading_tick: 0, kind: :held, amount: 800.0 },
-    Estimate { from: 20, to: 30, reading_tick: 20, kind: :decay, amount: 144.27 },
-  ]
+  expect_estimates(curve.estimates(-10, 30), [held(-10, 0, 0, 800.0), tail(20, 30, 144.27)])
 }
 
 test "a run that doesn't end by dying away has no tail" {
@@ -74,15 +66,14 @@ test "a tail stops at a jump, or at the middle of an overlong gap" {
 }
 
 test "a backward estimate doesn't take the half of a gap that has no tail" {
-  expect with_tails([(0, 1.0), (201, 2.0)], 999).estimates(0, 201)
-    == [Estimate { from: 101, to: 201, reading_tick: 201, kind: :held, amount: 200.0 }]
+  expect with_tails([(0, 1.0), (201, 2.0)], 999).estimates(0, 201) == [held(101, 201, 201, 200.0)]
 }
 
 test "readings that barely fall give a huge tail, which only the reach limits" {
   noise = [(0, 10.02), (60, 10.01), (120, 10.0)]
-  whole = with_tails(noise, 1 << 62).total(0, last_tick)
-  expect whole.amount.round() == 1201.0 and whole.estimated_amount.round() == 600_600.0
-  expect with_tails(noise, 60).total(0, last_tick).estimated_amount.round() == 600.0
+  whole = with_tails(noise, endless).total(0, last_tick)
+  expect whole.amount.is_near(1201.0, 0.5) and whole.estimated_amount.is_near(600_600.0, 0.5)
+  expect with_tails(noise, 60).total(0, last_tick).estimated_amount.is_near(600.0, 0.5)
 }
 
 test "a tail keeps its precision when its readings barely fall" {

@@ -1,5 +1,5 @@
 import areas { BackwardWindow, BadReadings, NotANumber, Total }
-import ./helpers { joined }
+import ./helpers { first_tick, joined, last_tick }
 
 test "two readings make a trapezoid" {
   curve = joined([(10, 2.0), (14, 6.0)])
@@ -32,10 +32,9 @@ test "the tick next to a zero reading keeps its precision" {
 }
 
 test "the longest window has an exact length" {
-  (from, to) = (-(1 << 62), (1 << 62) - 1)
-  total = joined([(from, 1e250), (to, 1e250)]).total(from, to)
+  total = joined([(first_tick, 1e250), (last_tick, 1e250)]).total(first_tick, last_tick)
   expect total.covered == Int.max_value() and total.amount.is_finite()
-  expect joined([]).total(from, to).uncovered == Int.max_value()
+  expect joined([]).total(first_tick, last_tick).uncovered == Int.max_value()
 }
 
 test "a backward window is refused" {

@@ -144,7 +144,7 @@ test "a window's estimates add up to its total's" (
   a: SampleTick,
   b: SampleTick,
 ) {
-  (curve, from, to) = (sample.reaching(reach, each(false, true)), min(a, b), max(a, b))
+  (curve, from, to) = (sample.curve(reach, each(false, true)), min(a, b), max(a, b))
   (total, listed) = (curve.total(from, to), curve.estimates(from, to))
   expect listed.sum(estimate => estimate.to - estimate.from) == total.estimated_ticks
   expect listed.sum(estimate => estimate.amount).is_near(total.estimated_amount, 1e-10)
@@ -160,7 +160,7 @@ test "a reach changes nothing that was measured" (
   reach: SampleReach,
   from: SampleTick,
 ) {
-  (plain, curve, start) = (sample.curve(), sample.reaching(reach, each(false, true)), from / 8)
+  (plain, curve, start) = (sample.curve(), sample.curve(reach, each(false, true)), from / 8)
   for tick in start..140 {
     total = plain.total(start, tick)
     expect measured_part(curve.total(start, tick)) == total
@@ -226,7 +226,7 @@ fn estimate_at(sample: Sample, reach: Int, decaying_tails: Bool, tick: Tick) -> 
   Estimate { ..whole, kind: :decay, amount: rate * (factor - 1.0) / factor.ln() }
 }
 
-fn expect_as_in_model(
+fn expect_estimates_as_in_model(
   sample: Sample,
   reach: SampleReach,
   decaying_tails: Bool,
@@ -248,7 +248,7 @@ fn expect_as_in_model(
     }
   }
 
-  expect_estimates(sample.reaching(reach, decaying_tails).estimates(from, to), expected, 1e-10)
+  expect_estimates(sample.curve(reach, decaying_tails).estimates(from, to), expected, 1e-10)
 }
 
 test "estimates agree with a look at single ticks" (
@@ -258,7 +258,7 @@ test "estimates agree with a look at single ticks" (
   b: SampleTick,
 ) {
   (from, to) = each((min(a, b), max(a, b)), (-15, 145))
-  expect_as_in_model(sample, reach, each(false, true), from, to)
+  expect_estimates_as_in_model(sample, reach, each(false, true), from, to)
 }
 
 // Few samples have a run that ends by dying away, so this one sorts its levels.
@@ -270,5 +270,5 @@ test "tails agree with a look at single ticks" (
   levels = sample.steps.map(((_, level)) => level).sorted_by(level => (level < 0, -level.abs()))
   var falling = sample
   for at, level in levels { falling.steps[at].1 = level }
-  expect_as_in_model(falling, reach, true, each(-15, from), 145)
+  expect_estimates_as_in_model(falling, reach, true, each(-15, from), 145)
 }

@@ -2,28 +2,28 @@
 import areas { Curve, Gap, MeterRange, Reading, Total }
 import ./helpers { Sample, SampleReach, held, series }
 
-// A pump that's turned down at tick 10, where the meter gives the rates before and after.
-fn pump(before: F64, after: F64, max_gap: Int = 100) -> Curve {
+// Returns a curve with a jump at tick 10, where the meter gives the rates before and after.
+fn with_pair(before: F64, after: F64, max_gap: Int = 100) -> Curve {
   readings = series([(0, 8.0), (10, before), (10, after), (30, 1.0), (40, 1.0)])
   Curve(readings, max_gap, [10], reach: 100, range: MeterRange(0.0, 50.0))
 }
 
 test "the rate before a jump isn't used after it when the second of its pair is left out" {
-  curve = pump(8.0, -9999.0, max_gap: each(10, 100))
+  curve = with_pair(8.0, -9999.0, max_gap: each(10, 100))
   expect curve.total(0, 10) == Total { amount: 80.0, covered: 10 }
   expect curve.left_out() == [2] and curve.gaps(0, 40) == [Gap { from: 10, to: 30, reason: :jump }]
   expect curve.estimates(0, 40) == [held(10, 30, 30, 20.0)]
 }
 
 test "the rate after a jump isn't used before it when the first of its pair is left out" {
-  curve = pump(-9999.0, 1.0)
+  curve = with_pair(-9999.0, 1.0)
   expect curve.total(10, 40) == Total { amount: 30.0, covered: 30 }
   expect curve.left_out() == [1] and curve.gaps(0, 40) == [Gap { from: 0, to: 10, reason: :jump }]
   expect curve.estimates(0, 40) == [held(0, 10, 0, 80.0)]
 }
 
 test "a jump stays when both of its pair are left out" {
-  curve = pump(-9999.0, 65535.0)
+  curve = with_pair(-9999.0, 65535.0)
   expect curve.left_out() == [1, 2]
   expect curve.gaps(0, 40) == [Gap { from: 0, to: 30, reason: :jump }]
   expect curve.estimates(0, 40).map(part => (part.to, part.amount)) == [(10, 80.0), (30, 20.0)]
@@ -97,7 +97,7 @@ test "a fault that's added between readings changes no answer, whatever its code
 
   readings.sort_by(reading => reading.tick)
   curve = Curve(readings, sample.max_gap, sample.jumps(), reach, tails, MeterRange(-0.9, 4.0))
-  plain = sample.reaching(reach, tails)
+  plain = sample.curve(reach, tails)
   expect_same_answers(curve, plain, -15, 145)
   expect curve.gaps(-15, 145) == plain.gaps(-15, 145)
   expect curve.left_out()

@@ -38,6 +38,11 @@ pub fn sampled(ticks: [Int], rate: fn(F64) -> F64) -> Curve {
   joined(ticks.map(tick => (tick, rate(F64(tick)))))
 }
 
+// Returns some readings with one more among them, which has a fault's code in place of a rate.
+pub fn with_fault(points: [(Int, F64)], tick: Int, code: F64) -> List<Reading> {
+  series(points + [(tick, code)]).sorted_by(reading => reading.tick)
+}
+
 type Step = Int where 0 <= it <= 9
 type Level = Int where -9 <= it <= 40
 type Mark = Int where -2 <= it <= 60
@@ -64,11 +69,9 @@ pub fn Sample.jumps(self) -> List<Tick> {
   pairs + @marks.first_items(3).map(mark => Tick(mark))
 }
 
-pub fn Sample.curve(self) -> Curve { Curve(@readings(), @max_gap, @jumps()) }
-
 pub type SampleReach = Int where 0 <= it <= 12
 
-pub fn Sample.reaching(self, reach: SampleReach, decaying_tails: Bool) -> Curve {
+pub fn Sample.curve(self, reach: SampleReach = 0, decaying_tails: Bool = false) -> Curve {
   Curve(@readings(), @max_gap, @jumps(), reach, decaying_tails)
 }
 

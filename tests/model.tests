@@ -195,7 +195,7 @@ fn random_run(edit rng: random.Rng) -> List<Reading> {
   run
 }
 
-fn expect_as_in_model(run: [Reading], edit rng: random.Rng) {
+fn expect_fit_as_in_model(run: [Reading], edit rng: random.Rng) {
   curve = Curve(run, max_gap: 30)
   points = run.map(reading => Point { t: F64(reading.tick), rate: reading.rate })
   for at in 0..run.size - 1 {
@@ -215,7 +215,7 @@ fn expect_as_in_model(run: [Reading], edit rng: random.Rng) {
 
 test "each stretch has the model's rule, areas and error" (seed: u64) {
   var rng = random.new(seed)
-  for _ in 0..20 { expect_as_in_model(random_run(edit rng), edit rng) }
+  for _ in 0..20 { expect_fit_as_in_model(random_run(edit rng), edit rng) }
 }
 
 // The readings on each side reach less than half the long stretch's length, just half, or more.
@@ -230,7 +230,7 @@ test "a run that's mostly one stretch has the model's rules, areas and errors" (
       tick += if at == long { 10 + rng.below(21) } else { 1 + rng.below(6) }
     }
 
-    expect_as_in_model(run, edit rng)
+    expect_fit_as_in_model(run, edit rng)
   }
 }
 
@@ -244,7 +244,7 @@ test "a run with specks on both sides of zero has the model's rules, areas and e
       }
     }
 
-    expect_as_in_model(run, edit rng)
+    expect_fit_as_in_model(run, edit rng)
   }
 }
 

@@ -1,5 +1,5 @@
 import areas { BadRange, BadReadings, Curve, Gap, MeterRange, Reading, Total }
-import ./helpers { expect_estimates, held, series, tail, two_places }
+import ./helpers { expect_estimates, held, series, tail, two_places, with_fault }
 
 test "a range has its limits, and nothing beyond them" {
   range = MeterRange(0.0, 50.0)
@@ -25,14 +25,12 @@ test "a range that makes no sense is refused" {
     == "the lowest rate of the meter's range is above the highest"
 }
 
-fn with_fault(code: F64) -> List<Reading> {
-  series([(0, 2.0), (10, 2.0), (20, code), (30, 2.0), (40, 2.0)])
-}
+const steady: List<(Int, F64)> = [(0, 2.0), (10, 2.0), (30, 2.0), (40, 2.0)]
 
 fn rising() -> List<Reading> { series([(0, 0.0), (10, 25.0), (20, 50.0)]) }
 
 test "the neighbors of a reading that's left out are joined across it" {
-  curve = Curve(with_fault(each(-9999.0, 65535.0)), 100, range: MeterRange(0.0, 50.0))
+  curve = Curve(with_fault(steady, 20, each(-9999.0, 65535.0)), 100, range: MeterRange(0.0, 50.0))
   expect curve.left_out() == [2]
   expect curve.total(0, 40) == Total { amount: 80.0, error: 0.0, covered: 40 }
   expect curve.running_totals(0, [20, 40]).map(total => total.amount) == [40.0, 80.0]
@@ -40,13 +38,13 @@ test "the neighbors of a reading that's left out are joined across it" {
 }
 
 test "with no range, a fault's code counts as a rate" {
-  curve = Curve(with_fault(-9999.0), 100)
+  curve = Curve(with_fault(steady, 20, -9999.0), 100)
   expect curve.left_out() == []
   expect curve.total(0, 40).amount.is_near(-99_930.0, two_places)
 }
 
 test "leaving a reading out can make a gap too long" {
-  curve = Curve(with_fault(-9999.0), 15, reach: 4, range: MeterRange(0.0, 50.0))
+  curve = Curve(with_fault(steady, 20, -9999.0), 15, reach: 4, range: MeterRange(0.0, 50.0))
   total = curve.total(0, 40)
   expect (total.amount, total.covered, total.uncovered, total.overall()) == (40.0, 20, 20, 56.0)
   expect curve.gaps(0, 40) == [Gap { from: 10, to: 30, reason: :too_long }]

@@ -1,4 +1,4 @@
-import areas { Arrival, Curve, NotANumber, Reading, Total }
+import areas { Arrival, Basis, Curve, NotANumber, Reading, Total }
 import random
 import ./helpers { Sample, SampleReach, SampleTick, first_tick, joined, last_tick, sampled, series }
 
@@ -53,52 +53,27 @@ test "the longest stretch is searched" {
   expect curve.when_reached(first_tick, 1e15)?.tick == first_tick + 1_000_000_000_000_000
 }
 
-// The target is a total that the curve has at some tick, which makes a tie, or is a little beyond
+// The target is an amount that the curve has at some tick, which makes a tie, or is a little beyond
 // it.
-test "the search agrees with trying every tick" (sample: Sample, from: SampleTick, lower: Bool) {
-  shift = if lower { 1.5 } else { 0.0 }
-  readings = sample.readings().map(reading => Reading { ..reading, rate: reading.rate - shift })
-  curve = Curve(readings, max_gap: 8, jumps: sample.jumps())
-  start = from / 8
-  totals = List.filled_by(135, ticks => curve.total(start, start + ticks))
-  for target in totals.flat_map(total => [total.amount, total.amount * 1.01]) {
-    ticks = totals.find_where(total => if target < 0.0 {
-      total.amount <= target
-    } else {
-      total.amount >= target
-    })
-
-    expected = ticks.map(count => Arrival { tick: start + count, total: totals[count] })
-    expect curve.when_reached(start, target) == expected
-  }
-}
-
-test "the search for an overall amount agrees with trying every tick" (
+test "the search agrees with trying every tick" (
   sample: Sample,
   reach: SampleReach,
   from: SampleTick,
   lower: Bool,
 ) {
+  (basis, max_gap) = each((Basis.measured, 8), (Basis.overall, 6))
   shift = if lower { 1.5 } else { 0.0 }
   readings = sample.readings().map(reading => Reading { ..reading, rate: reading.rate - shift })
-  curve = Curve(
-    readings,
-    max_gap: 6,
-    jumps: sample.jumps(),
-    reach: reach,
-    decaying_tails: each(false, true),
-  )
-  start = from / 8 - 5
-  totals = List.filled_by(155, ticks => curve.total(start, start + ticks))
-  for target in totals.flat_map(total => [total.overall(), total.overall() * 1.01]) {
-    ticks = totals.find_where(total => if target < 0.0 {
-      total.overall() <= target
-    } else {
-      total.overall() >= target
-    })
+  curve = Curve(readings, max_gap, sample.jumps(), reach, decaying_tails: each(false, true))
 
+  start = from / 6 - 5
+  totals = List.filled_by(155, ticks => curve.total(start, start + ticks))
+  amounts = totals.map(total => if basis is :overall { total.overall() } else { total.amount })
+  for target in amounts.flat_map(amount => [amount, amount * 1.01]) {
+    ticks =
+      amounts.find_where(amount => if target < 0.0 { amount <= target } else { amount >= target })
     expected = ticks.map(count => Arrival { tick: start + count, total: totals[count] })
-    expect curve.when_reached(start, target, :overall) == expected
+    expect curve.when_reached(start, target, basis) == expected
   }
 }
 

@@ -21,7 +21,7 @@ test "each running total is exactly its window's" (
   from: SampleTick,
   steps: [u8],
 ) {
-  curve = each(sample.curve(), sample.reaching(reach, false), sample.reaching(reach, true))
+  curve = each(sample.curve(), sample.curve(reach, false), sample.curve(reach, true))
   ticks = steps.sorted().map(step => Tick(from + Int(step)))
   expect curve.running_totals(from, ticks) == ticks.map(tick => curve.total(from, tick))
 }
@@ -31,7 +31,7 @@ test "two windows add up to the one that they make" (
   reach: SampleReach,
   cut: SampleTick,
 ) {
-  curve = each(sample.curve(), sample.reaching(reach, false), sample.reaching(reach, true))
+  curve = each(sample.curve(), sample.curve(reach, false), sample.curve(reach, true))
   (left, right, whole) = (curve.total(-3, cut), curve.total(cut, 130), curve.total(-3, 130))
   expect whole.amount.is_near(left.amount + right.amount, 1e-10)
   expect whole.error.is_near(left.error + right.error, 1e-10)

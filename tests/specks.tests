@@ -1,7 +1,7 @@
 // An idle meter doesn't read exactly 0, and a speck past zero mustn't let a deep dip through.
 import areas { Curve, MeterRange, Reading, Rule }
 import random
-import ./helpers { series, two_places }
+import ./helpers { series, two_places, with_fault }
 
 // Returns the curve of some readings that are 60 ticks apart, from tick 0.
 fn each_minute(rates: [F64]) -> Curve {
@@ -54,16 +54,14 @@ test "a parabola is kept if its specks at zero would leave it straight, or just 
   expect rules(each_minute([100.0, -0.5, 100.0]), 2) == [:parabola, :parabola]
 }
 
-fn with_fault(first: F64, code: F64) -> Curve {
-  readings = series([(0, first), (30, code), (60, -0.5), (120, 0.2)])
-  Curve(readings, max_gap: 100, range: MeterRange(-5.0, 200.0))
-}
-
 test "specks are judged among the readings that are kept" {
-  curve = with_fault(100.0, -9999.0)
-  expect rules(curve, 2) == [:trapezoid, :trapezoid]
-  expect curve.total(60, 120).amount.is_near(-9.0, 1e-9)
-  expect with_fault(10.0, 65535.0).total(60, 120).amount.is_near(-65.0, 1e-9)
+  (idle, range) = ([(60, -0.5), (120, 0.2)], MeterRange(-5.0, 200.0))
+  fast = Curve(with_fault([(0, 100.0)] + idle, 30, -9999.0), max_gap: 100, range: range)
+  expect rules(fast, 2) == [:trapezoid, :trapezoid]
+  expect fast.total(60, 120).amount.is_near(-9.0, 1e-9)
+
+  slow = Curve(with_fault([(0, 10.0)] + idle, 30, 65535.0), max_gap: 100, range: range)
+  expect slow.total(60, 120).amount.is_near(-65.0, 1e-9)
 }
 
 // Returns the readings of a pump that starts and stops at uneven ticks. It idles within the noise

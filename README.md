@@ -158,15 +158,15 @@ These hold with or without a range, and are about the readings that are kept. A 
 The claims that compare two calls are in laws.stet, and the one on a parabola's areas is in proofs/stretch.stet.
 
 ## What's only tested
-- Which rule each stretch gets, its areas, and the size of its error. They're compared with calculus, and with a slow model in tests/model.tests. That includes that a parabola is given up only for the reasons above, and that a dip in one of its stretches rules it out for the other.
+- Which rule each stretch gets, its areas, and the size of its error. They're compared with calculus, and with a slow model in tests/fit_model.tests. That includes that a parabola is given up only for the reasons above, and that a dip in one of its stretches rules it out for the other.
 - Which readings are specks, and that the check with them at zero finds just the real dips. Also that a pump never flows back by more than three times its noise, if each reading is either within that noise of zero or at least 100 times it.
-- An estimate's amount and its `kind`: that it holds its own reading's rate, or follows the exponential from the run's last three readings. They're compared with a slow model in tests/estimates.tests, which looks at one tick at a time.
+- An estimate's amount and its `kind`: that it holds its own reading's rate, or follows the exponential from the run's last three readings. They're compared with a slow model in tests/estimates_model.tests, which looks at one tick at a time.
 - That a reach doesn't change the moment for the measured amount.
 - That a change of units changes no rule, even for readings that are on the edge between two.
 - That no parabola dips at rates above 1e20, and that none rises above zero between readings that aren't positive.
 - That the moment is the first one within its own stretch or estimate. NOTES.md says where rounding limits that.
 - Finding where a rate changes sign, and that the checks on areas only take away rounding.
 - That every answer is finite.
-- That totals, estimates and moments with a range equal those of a curve whose readings were weeded by hand. tests/faults.tests compares them from one jump to the next.
+- That totals, estimates and moments with a range equal those of a curve whose readings were weeded by hand. tests/left_out.tests compares them from one jump to the next.
 - That a range with just one limit has none on its other side.
 - The limit of 1e250 on rates, and the reason, index and wording of a refusal.

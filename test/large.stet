@@ -1,4 +1,6 @@
-// Puts a million readings of a wave through every call, and checks the answers against calculus.
+// Times the package at a large size, and checks its answers. A million readings of a wave go
+// through every call, with and without jumps, estimates and faults, and are compared with calculus.
+// It also checks a tail that lasts for ever, and a million readings of a pump that often idles.
 import areas { Curve, MeterRange, Reading, Tick }
 import random
 

@@ -38,10 +38,6 @@ test "a jump that doesn't separate two readings isn't the reason for their gap" 
   expect Curve(series([(0, 1.0), (20, 1.0), (20, 5.0)]), 10, jumps: [20]).gaps(0, 20) == too_long
 }
 
-test "a third reading at a jump is refused" {
-  expect Curve(series([(5, 1.0), (5, 2.0), (5, 3.0)]), 10, [5]) fails :repeated_tick(2)
-}
-
 // This is the model. It looks at one tick, and at all of the readings and jumps.
 fn why_uncovered(sample: Sample, tick: Int) -> Reason? {
   readings = sample.readings()

@@ -1,4 +1,4 @@
-import areas { Curve, Estimate, Reading, Tick }
+import areas { Curve, Estimate, Reach, Reading, Tick }
 
 // The ends of time.
 pub const first_tick = -(1 << 62)
@@ -37,6 +37,18 @@ pub fn joined(points: [(Int, F64)]) -> Curve { Curve(series(points), max_gap: In
 pub fn sampled(ticks: [Int], rate: fn(F64) -> F64) -> Curve {
   joined(ticks.map(tick => (tick, rate(F64(tick)))))
 }
+
+// A pump that's turned down somewhere between ticks 10 and 20.
+pub fn pump(jumps: [Tick], reach: Reach) -> Curve {
+  Curve(
+    series([(0, 8.0), (10, 8.0), (20, 1.0), (30, 1.0)]),
+    max_gap: 100,
+    jumps: jumps,
+    reach: reach,
+  )
+}
+
+pub fn rising() -> List<Reading> { series([(0, 0.0), (10, 25.0), (20, 50.0)]) }
 
 // Returns some readings with one more among them, which has a fault's code in place of a rate.
 pub fn with_fault(points: [(Int, F64)], tick: Int, code: F64) -> List<Reading> {

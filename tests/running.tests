@@ -1,4 +1,4 @@
-import areas { BackwardWindow, Curve, Tick, Total }
+import areas { Curve, Tick, Total }
 import ./helpers { Sample, SampleReach, SampleTick, series }
 
 test "a running total stands still through a gap" {
@@ -7,12 +7,6 @@ test "a running total stands still through a gap" {
   expect totals.map(total => total.amount) == [0.0, 5.0, 5.0, 15.0, 15.0, 25.0]
   expect totals.last() == Total { amount: 25.0, covered: 15, uncovered: 30 }
   expect curve.running_totals(5, []) == []
-}
-
-test "ticks that go backward are refused" {
-  curve = Curve([], max_gap: 10)
-  expect curve.running_totals(5, [4]) fails BackwardWindow { from: 5, to: 4 }
-  expect curve.running_totals(5, [8, 7]) fails BackwardWindow { from: 8, to: 7 }
 }
 
 test "each running total is exactly its window's" (

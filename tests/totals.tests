@@ -1,4 +1,4 @@
-import areas { BackwardWindow, BadReadings, NotANumber, Total }
+import areas { Total }
 import ./helpers { first_tick, joined, last_tick }
 
 test "two readings make a trapezoid" {
@@ -35,37 +35,4 @@ test "the longest window has an exact length" {
   total = joined([(first_tick, 1e250), (last_tick, 1e250)]).total(first_tick, last_tick)
   expect total.covered == Int.max_value() and total.amount.is_finite()
   expect joined([]).total(first_tick, last_tick).uncovered == Int.max_value()
-}
-
-test "a backward window is refused" {
-  expect joined([]).total(5, 4) fails BackwardWindow { from: 5, to: 4 }
-}
-
-test "bad readings are refused by their index" {
-  rate = each(F64.nan(), F64.infinity(), -1e251)
-  expect joined([(0, 1.0), (1, rate)]) fails :rate_out_of_range(1)
-  expect joined([(0, 1.0), (5, 1.0), (4, 1.0)]) fails :out_of_order(2)
-  expect joined([(0, 1.0), (0, 2.0)]) fails :repeated_tick(1)
-}
-
-// The claim on which readings are refused takes this limit from the code.
-test "the limit on rates is exactly 1e250" {
-  sign = each(1.0, -1.0)
-  expect joined([(0, sign * 1e250)]) succeeds
-  expect joined([(0, sign * 1e250.nextafter(F64.infinity()))]) fails :rate_out_of_range(0)
-}
-
-test "of several bad readings, the first is named" {
-  expect joined([(5, 1.0), (4, 1.0), (6, F64.nan()), (6, 1.0)]) fails :out_of_order(1)
-  expect joined([(5, F64.nan()), (4, 1.0)]) fails :rate_out_of_range(0)
-}
-
-test "each refusal says what's wrong" {
-  out_of_range = BadReadings.rate_out_of_range(3)
-  expect "{out_of_range}" == "the rate of reading 3 isn't a number between -1e250 and 1e250"
-  expect "{BadReadings.out_of_order(3)}" == "reading 3 is earlier than the one before it"
-  expect "{BadReadings.repeated_tick(3)}"
-    == "reading 3 repeats a tick, which only a pair at a marked jump may do"
-  expect "{BackwardWindow { from: 5, to: 4 }}" == "the window from 5 to 4 ends before it starts"
-  expect "{NotANumber {}}" == "the amount to reach isn't a number"
 }

@@ -1,6 +1,9 @@
+// The moment at which an amount is reached, whether it's the measured amount or the overall one.
 import areas { Arrival, Basis, Curve, NotANumber, Reading, Total }
 import random
-import ./helpers { Sample, SampleReach, SampleTick, first_tick, joined, last_tick, sampled, series }
+import ./helpers {
+  Sample, SampleReach, SampleTick, first_tick, joined, last_tick, pump, sampled, series,
+}
 
 test "an amount is reached at the first whole tick that has it" {
   curve = joined([(0, 2.0), (49, 2.0)])
@@ -51,6 +54,41 @@ test "the very peak is caught in a long stretch, at any scale" {
 test "the longest stretch is searched" {
   curve = joined([(first_tick, 1.0), (last_tick, 1.0)])
   expect curve.when_reached(first_tick, 1e15)?.tick == first_tick + 1_000_000_000_000_000
+}
+
+test "the moment for the measured amount ignores estimates, but its total has them" {
+  curve = pump(jumps: [14], reach: 10)
+  expect curve.when_reached(0, 90.0)?.tick == 30
+  expect curve.when_reached(0, 90.0)?.total == curve.total(0, 30)
+  expect curve.when_reached(0, 100.0) is none
+}
+
+test "the moment for the overall amount may fall in estimated time" {
+  curve = pump(jumps: [14], reach: 10)
+  expect curve.when_reached(0, 90.0, :overall) == Arrival { tick: 12, total: curve.total(0, 12) }
+  expect curve.when_reached(0, 100.0, :overall)?.tick == 13
+  expect curve.when_reached(0, 115.0, :overall)?.tick == 17
+  expect curve.when_reached(0, 120.0, :overall)?.tick == 22
+  expect curve.when_reached(12, 0.0, :overall) == Arrival { tick: 12, total: Total {} }
+  expect curve.when_reached(0, F64.nan(), :overall) fails NotANumber {}
+}
+
+test "the overall amount may be reached after the last reading" {
+  curve = pump(jumps: [14], reach: 5)
+  expect curve.when_reached(-10, 172.0, :overall)?.tick == 35
+  expect curve.when_reached(-10, 173.0, :overall) is none
+}
+
+test "the overall amount falls to a negative one" {
+  arrival = Curve(series([(5, -3.0)]), max_gap: 100, reach: 4).when_reached(0, -10.0, :overall)
+  expect arrival?.tick == 5 and arrival?.total.overall() == -12.0
+}
+
+test "an overall amount that peaks inside a gap is still caught" {
+  curve = Curve(series([(0, 2.0), (20, -5.0)]), max_gap: 10, reach: 10)
+  expect curve.when_reached(0, 20.0, :overall)?.tick == 10
+  expect curve.when_reached(0, 20.1, :overall) is none
+  expect curve.when_reached(0, -30.0, :overall)?.tick == 20
 }
 
 // The target is an amount that the curve has at some tick, which makes a tie, or is a little beyond

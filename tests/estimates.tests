@@ -46,6 +46,13 @@ test "an overlong gap is split at the middle, unless it has a jump" {
     == [held(10, 45, 10, 140.0), held(45, 51, 51, 36.0)]
 }
 
+test "gaps that touch are listed apart, and each is split at its own middle" {
+  curve = Curve(series([(0, 2.0), (5, 4.0), (6, 6.0)]), max_gap: 0, reach: 10)
+  expect curve.gaps(0, 6)
+    == [Gap { from: 0, to: 5, reason: :too_long }, Gap { from: 5, to: 6, reason: :too_long }]
+  expect curve.estimates(0, 6) == [held(0, 3, 0, 6.0), held(3, 5, 5, 8.0), held(5, 6, 5, 4.0)]
+}
+
 test "of a pair, the first reaches backward and the second forward" {
   curve = Curve(series([(0, 2.0), (50, 3.0), (50, 7.0)]), max_gap: 10, jumps: [50], reach: 10)
   expect curve.total(0, 100).covered == 0

@@ -127,6 +127,23 @@ test "a jump stays when both of its pair are left out" {
   expect curve.estimates(0, 40).map(part => (part.to, part.amount)) == [(10, 80.0), (30, 20.0)]
 }
 
+test "moments and running totals go on after a pair whose second is left out" {
+  readings = series([(0, 8.0), (10, 8.0), (10, -9999.0), (30, 1.0), (40, 1.0)])
+  curve = Curve(readings, 100, [10], reach: 100, range: MeterRange(-5.0, 50.0))
+  expect curve.when_reached(0, 90.0, :overall)?.tick == 20
+  expect curve.when_reached(0, 90.0)?.tick == 40
+  expect curve.running_totals(0, [10, 20, 40]).map(total => (total.amount, total.overall()))
+    == [(80.0, 80.0), (80.0, 90.0), (90.0, 110.0)]
+}
+
+test "two pairs that lose the readings between them leave one gap, with no estimate" {
+  readings = series([(0, 8.0), (10, 8.0), (10, -9999.0), (20, -9999.0), (20, 1.0), (30, 1.0)])
+  curve = Curve(readings, 100, [20, 10, 20], reach: 100, range: MeterRange(-5.0, 50.0))
+  expect curve.left_out() == [2, 3] and curve.total(0, 30).amount == 90.0
+  expect curve.gaps(0, 30) == [Gap { from: 10, to: 20, reason: :jump }]
+  expect curve.estimates(0, 30) == []
+}
+
 test "no estimate passes a last pair whose second is left out" {
   readings = series([(0, 40.0), (10, 20.0), (20, 10.0), (20, -9999.0)])
   curve = Curve(readings, 100, [20], 10, each(false, true), MeterRange(0.0, 50.0))

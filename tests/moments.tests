@@ -39,6 +39,14 @@ test "a total that peaks inside a stretch is still caught" {
   expect curve.when_reached(0, sign * 50.1) is none
 }
 
+test "an amount that's passed only between two ticks isn't reached" {
+  // The total peaks at 2.25, halfway from tick 1 to tick 2.
+  curve = joined([(0, 3.0), (3, -3.0)])
+  expect curve.total(0, each(1, 2)).amount == 2.0
+  expect curve.when_reached(0, 2.0)?.tick == 1
+  expect curve.when_reached(0, 2.1) is none
+}
+
 // No claim says where the rate changes sign.
 test "the very peak is caught in a long stretch, at any scale" {
   scale = each(1.0, -1.0) * each(1e-9, 1.0, 1e9)

@@ -1,7 +1,7 @@
 // An idle meter doesn't read exactly 0, and a speck past zero mustn't let a deep dip through.
 import areas { Curve, MeterRange, Reading, Rule }
 import random
-import ./helpers { series, two_places, with_fault }
+import ./helpers { expect_estimates, held, series, two_places, with_fault }
 
 // Returns the curve of some readings that are 60 ticks apart, from tick 0.
 fn each_minute(rates: [F64]) -> Curve {
@@ -62,6 +62,24 @@ test "specks are judged among the readings that are kept" {
 
   slow = Curve(with_fault([(0, 10.0)] + idle, 30, 65535.0), max_gap: 100, range: range)
   expect slow.total(60, 120).amount.is_near(-65.0, 1e-9)
+}
+
+test "a speck is held as it was read, and gives no tail" {
+  readings = series([(0, 100.0), (60, 10.0), (120, -0.05)])
+  curve = Curve(readings, max_gap: 100, reach: 60)
+  expect curve.total(0, 180).amount.is_near(3598.5, 1e-9)
+  expect_estimates(curve.estimates(0, 180), [held(120, 180, 120, -3.0)], 1e-9)
+  expect Curve(readings, max_gap: 100, reach: 60, decaying_tails: true).estimates(0, 180) == []
+}
+
+test "a neighbor that's too close to be used makes no specks" {
+  curve = Curve(series([(0, 100.0), (10, -0.5), (70, 0.2), (130, 10.0)]), max_gap: 100)
+  (from, to, rule, amount) = each(
+    (0, 10, Rule.trapezoid, 497.5),
+    (10, 70, Rule.parabola, -54.5),
+    (70, 130, Rule.parabola, 260.5),
+  )
+  expect curve.rule_at(from) == rule and curve.total(from, to).amount.is_near(amount, 1e-9)
 }
 
 // Returns the readings of a pump that starts and stops at uneven ticks. It idles within the noise

@@ -29,6 +29,15 @@ test "an amount is reached in a tail, unless the whole tail falls short" {
   expect curve.when_reached(0, 1200.0, :overall) is none
 }
 
+test "a moment is found from a start inside a negative tail" {
+  curve = with_tails([(0, -80.0), (10, -40.0), (20, -20.0)], 1000)
+  expect curve.when_reached(25, -100.0, :overall) is some(arrival)
+    and arrival.tick == 35
+    and arrival.total.overall().is_near(-102.01, two_places)
+  expect curve.when_reached(25, -205.0, :overall) is none
+  expect curve.when_reached(25, -100.0) is none
+}
+
 test "without tails, a dose's last reading is held" {
   curve = Curve(series(dose), max_gap: 100, jumps: [0], reach: endless)
   expect curve.total(20, 30).estimated_amount == 200.0

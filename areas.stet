@@ -4,31 +4,33 @@ pub module
 
 must only panic explicitly
 
-import ./breaks { Jumps }
-import ./hole as holes
+import ./breaks
+import ./hole
+import ./jumps { Jumps }
 import ./meter
-import ./reach as reaching { fill_holes, is_filled_at }
-import ./readings as input { first_tick, last_tick }
+import ./reach { fill_holes, is_filled_at, only_the_set_of_jumps_matters }
+import ./readings { first_tick, is_blank, last_tick }
 import ./search { Carried, first_reaching, first_reaching_in_hole, has_reached, reaches }
-import ./stretch as stretches
+import ./stretch
 import ./timeline {
   Contents, Span, amount_of, are_measured_alike, contents, gaps_within, has_no_dip,
   has_nonnegative_holes, has_runs_apart, is_estimate_in, is_nonnegative, is_one_part, is_one_span,
   is_span_at, is_tiled, uncovered_ticks,
 }
+import ./validation { is_valid, validate }
 
 part laws
 
-pub type Tick = input.Tick
-pub type Reading = input.Reading
-pub type BadReadings = input.BadReadings
+pub type Tick = readings.Tick
+pub type Reading = readings.Reading
+pub type BadReadings = validation.BadReadings
 pub type MeterRange = meter.MeterRange
 pub type BadRange = meter.BadRange
-pub type Gap = timeline.Gap
+pub type Gap = breaks.Gap
 pub type Reason = breaks.Reason
-pub type Rule = stretches.Rule
-pub type Estimate = holes.Estimate
-pub type EstimateKind = holes.EstimateKind
+pub type Rule = stretch.Rule
+pub type Estimate = hole.Estimate
+pub type EstimateKind = hole.EstimateKind
 
 pub type MaxGap = Int where it >= 0
 pub type Reach = Int where it >= 0
@@ -130,7 +132,7 @@ pub fn Curve.new(
   range: MeterRange = meter.any_rate,
 ) -> Curve fails BadReadings {
   spec weeded = meter.weeded(readings, range)
-  claim succeeds == input.is_valid(readings, jumps)
+  claim succeeds == is_valid(readings, jumps)
   claim if succeeds {
     result.left_out_indexes == meter.indexes_outside(readings, range)
   }
@@ -162,7 +164,7 @@ pub fn Curve.new(
   }
 
   marked = Jumps(jumps)
-  input.validate(readings, marked)
+  validate(readings, marked)
   left_out_indexes = meter.left_out(readings, range)
   proof meter.nothing_is_left_out(readings, range)
   proof meter.weeding_keeps_the_order(readings, range)
@@ -171,7 +173,7 @@ pub fn Curve.new(
   kept: [Reading] = if left_out_indexes.is_empty() { readings } else { meter.kept(readings, range) }
   prove identical(kept, weeded)
   spans = spans_of(kept, marked, max_gap, reach, decaying_tails)
-  proof reaching.only_the_set_of_jumps_matters(
+  proof only_the_set_of_jumps_matters(
     spans, kept, marked.ticks, jumps, max_gap, reach, decaying_tails,
   )
   Curve { spans, left_out_indexes }

@@ -1,44 +1,11 @@
 // Decides which neighboring readings may be joined.
+import ./jumps { Jumps }
 import ./readings { Reading, Tick, is_blank }
 
 // Why some time is uncovered. If a gap is too long and also has a jump, the reason is the jump.
 pub type Reason = outside_readings | jump | too_long
 
-// The ticks at which the rate is known to jump.
-pub type Jumps { pub readonly ticks: List<Tick> }
-  claim @ticks.is_sorted()
-
-pub fn Jumps.new(ticks: [Tick]) -> Jumps {
-  claim every tick: Tick { result.ticks.has(tick) == ticks.has(tick) }
-
-  Jumps { ticks: ticks.sorted() }
-}
-
-pub fn Jumps.has(self, tick: Tick) -> Bool {
-  claim result == @ticks.has(tick)
-
-  @first_from(tick) == tick
-}
-
-fn Jumps.has_between(self, low: Tick, high: Tick) -> Bool {
-  claim result == any jump in @ticks { low < jump < high }
-
-  @first_from(low + 1) is some(jump) and jump < high
-}
-
-pub fn Jumps.first_from(self, tick: Int) -> Tick? {
-  claim if result is some(first) { first >= tick and @ticks.has(first) }
-  claim every jump in @ticks { jump < tick or (result is some(first) and first <= jump) }
-
-  @ticks.get(@ticks.partition_point(jump => jump < tick))
-}
-
-pub fn Jumps.last_before(self, tick: Tick) -> Tick? {
-  claim if result is some(last) { last < tick and @ticks.has(last) }
-  claim every jump in @ticks { jump >= tick or (result is some(last) and jump <= last) }
-
-  @ticks.get(@ticks.partition_point(jump => jump < tick) - 1)
-}
+pub data Gap { from: Tick, to: Tick, reason: Reason } where from <= to
 
 // Says whether the time from the reading before an index to the one at it should be covered.
 pub spec fn may_join(readings: [Reading], at: Int, jumps: [Tick], max_gap: Int) -> Bool {

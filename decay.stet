@@ -1,7 +1,6 @@
 // Recognizes readings that are dying away exponentially.
 import ./parabola { bend_through }
-import ./readings { Reading, rounding }
-import ./stretch { ticks_between }
+import ./readings { Reading, rounding, ticks_between }
 
 // Any gentle decline is close to an exponential, so one has to fit this many times better than a
 // straight line does.

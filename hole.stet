@@ -1,7 +1,7 @@
 // A gap, and the parts of it that are estimated from the readings at its ends.
+import ./breaks { Gap }
 import ./readings { Reading, Tick }
 import ./stretch { Stretch }
-import ./timeline { Gap }
 
 // The reading at the gap's start reaches forward up to one tick, and the one at its end reaches
 // back to another. Either part may be empty. A hole is kept this small, and makes its stretches

@@ -42,17 +42,17 @@ pub proof fn no_rule_crosses_a_break(
 ) {
   spec kept = meter.weeded(readings, range)
 
-  require input.is_valid(readings, jumps), breaks.is_run(kept, start, end, jumps, max_gap)
-  require not input.is_blank(kept[start]), kept[start].tick <= from <= to <= kept[end - 1].tick
+  require is_valid(readings, jumps), breaks.is_run(kept, start, end, jumps, max_gap)
+  require not is_blank(kept[start]), kept[start].tick <= from <= to <= kept[end - 1].tick
 
-  claim input.is_valid(kept[start..end], [])
+  claim is_valid(kept[start..end], [])
   claim if Curve(readings, max_gap, jumps, reach, decaying_tails, range) returns whole
       and Curve(kept[start..end], max_gap) returns alone {
     identical(whole.total(from, to), alone.total(from, to))
   }
 
   run = kept[start..end]
-  prove input.is_valid(run, []) by { meter.blanks_end_pairs(readings, jumps, range) }
+  prove is_valid(run, []) by { meter.blanks_end_pairs(readings, jumps, range) }
   meter.no_range_keeps_all(run, [])
   if Curve(readings, max_gap, jumps, reach, decaying_tails, range) returns whole
       and Curve(kept[start..end], max_gap) returns alone {
@@ -239,7 +239,7 @@ pub proof fn a_range_with_every_reading_changes_nothing(
   }
 
   meter.nothing_is_left_out(readings, range)
-  if input.is_valid(readings, jumps) { meter.no_range_keeps_all(readings, jumps) }
+  if is_valid(readings, jumps) { meter.no_range_keeps_all(readings, jumps) }
 }
 
 // Whatever is left out, each stretch and estimate comes from readings that the caller gave, that
@@ -256,7 +256,7 @@ pub proof fn no_reading_changes_sides(
     every span in curve.spans { is_from_its_own_side(span, readings, jumps, range) }
   }
 
-  if input.is_valid(readings, jumps) {
+  if is_valid(readings, jumps) {
     meter.weeding_keeps_each_side(readings, jumps, range)
     meter.blanks_end_pairs(readings, jumps, range)
   }

@@ -1,5 +1,6 @@
 // The range of rates that a meter can measure, and which readings it leaves out.
-import ./readings { Reading, Tick, blank, is_blank, is_valid, max_rate }
+import ./readings { Reading, Tick, blank, is_blank }
+import ./validation { is_valid, max_rate }
 
 part proofs/meter
 

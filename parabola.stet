@@ -1,6 +1,6 @@
 // Fits a parabola to a stretch, from the readings on either side of it.
-import ./readings { Reading, rounding }
-import ./stretch { ticks_between }
+import ./readings { Reading, rounding, ticks_between }
+import ./stretch { dips }
 
 // A neighbor's noise is magnified by how much closer it is than the stretch is long. One that's
 // closer by more than this factor is ignored.
@@ -124,10 +124,4 @@ fn sag_between(a: Reading, b: Reading, bend: F64) -> F64 {
 fn crosses_zero(a: Reading, b: Reading, bend: F64) -> Bool {
   sag = sag_between(a, b, bend)
   dips(a.rate, b.rate, sag) or dips(-a.rate, -b.rate, -sag)
-}
-
-// Says whether a parabola goes below zero between two rates that aren't negative. It just touches
-// zero when the sag is (√start + √end)².
-pub fn dips(start: F64, end: F64, sag: F64) -> Bool {
-  start >= 0.0 and end >= 0.0 and sag > start + end + 2.0 * start.sqrt() * end.sqrt()
 }

@@ -1,9 +1,10 @@
 // Decides how far each reading reaches into the uncovered time beside it.
-import ./breaks { Jumps, is_just_after_jump, may_join }
+import ./breaks { Gap, is_just_after_jump, may_join }
 import ./decay { fit_tail }
 import ./hole { Hole }
+import ./jumps { Jumps }
 import ./readings { Reading, Tick, is_blank }
-import ./timeline { Gap, Span, are_measured_alike, has_runs_apart, is_span_at }
+import ./timeline { Span, are_measured_alike, has_runs_apart, is_span_at }
 
 part proofs/reach
 

@@ -1,5 +1,4 @@
-// What a meter records, and the checks that it has to pass.
-import ./breaks { Jumps }
+// What a meter records.
 
 // These are the widest bounds for which the length of every window fits in an Int.
 pub const first_tick = -(1 << 62)
@@ -7,9 +6,6 @@ pub const last_tick = (1 << 62) - 1
 
 // A moment, in whatever unit the caller's clock counts.
 pub type Tick = Int where first_tick <= it <= last_tick
-
-// This leaves an F64 enough room for the total of any window, and for the steps of fitting a curve.
-pub const max_rate = 1e250
 
 // A rate such as 0.1 is rounded before it gets here, and fitting rounds again. So in picking a
 // rule, a difference of less than this part of a rate counts as a tie. Otherwise the same readings
@@ -19,57 +15,12 @@ pub const rounding = 1e-13
 // The rate is an amount per tick.
 pub data Reading { tick: Tick, rate: F64 }
 
+// Ticks are subtracted before they become floats, which can't hold a count of nanoseconds.
+pub fn ticks_between(earlier: Reading, later: Reading) -> F64 { F64(later.tick - earlier.tick) }
+
 // A blank has no rate, and takes the place of a pair's second reading if just that is left out.
 // Without it, the first would be taken for the rate after the jump. It's joined to nothing, and
 // nothing is estimated from it. A caller can't give one, since `validate` refuses NaN.
 pub fn blank(tick: Tick) -> Reading { Reading { tick, rate: F64.nan() } }
 
 pub fn is_blank(reading: Reading) -> Bool { reading.rate.is_nan() }
-
-// Says why readings were refused. Each number is the index of a reading.
-pub type BadReadings = rate_out_of_range(Int) | out_of_order(Int) | repeated_tick(Int)
-
-pub BadReadings is Shown {
-  fn text(self) -> Text {
-    match self {
-      :rate_out_of_range(at) => "the rate of reading {at} isn't a number between -1e250 and 1e250"
-      :out_of_order(at) => "reading {at} is earlier than the one before it"
-      :repeated_tick(at) => "reading {at} repeats a tick, which only a pair at a marked jump may do"
-    }
-  }
-}
-
-// Each reading has a rate in range, and is later than the one before or makes a pair with it at a
-// jump.
-pub spec fn is_valid(readings: [Reading], jumps: [Tick]) -> Bool {
-  every at in 0..readings.size { is_valid_at(readings, at, jumps) }
-}
-
-spec fn is_valid_at(readings: [Reading], at: Int, jumps: [Tick]) -> Bool {
-  require 0 <= at < readings.size
-
-  tick = readings[at].tick
-  -max_rate <= readings[at].rate <= max_rate
-    and (at < 1
-      or readings[at - 1].tick < tick
-      or (readings[at - 1].tick == tick and jumps.has(tick)))
-    and (at < 2 or readings[at - 2].tick < tick)
-}
-
-pub fn validate(readings: [Reading], jumps: Jumps) fails BadReadings {
-  claim succeeds == is_valid(readings, jumps.ticks)
-
-  for at, reading in readings {
-    if not (reading.rate.abs() <= max_rate) { fail :rate_out_of_range(at) }
-    if at == 0 { continue }
-
-    // Sorting would hide a clock that was set back, and shuffle two series into one.
-    if reading.tick < readings[at - 1].tick { fail :out_of_order(at) }
-
-    // Only a jump has two rates at one tick, and nothing has three.
-    if reading.tick == readings[at - 1].tick {
-      is_third = at >= 2 and readings[at - 2].tick == reading.tick
-      if is_third or not jumps.has(reading.tick) { fail :repeated_tick(at) }
-    }
-  }
-}

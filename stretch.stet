@@ -1,7 +1,6 @@
 // The rate between two neighboring readings, and the area under it.
 import ./bisection { bisect }
-import ./parabola { dips }
-import ./readings { Reading, Tick }
+import ./readings { Reading, Tick, ticks_between }
 
 part proofs/stretch
 
@@ -29,6 +28,12 @@ pub data Stretch { start: Reading, end: Reading, shape: Shape } where start.tick
 pub spec fn Stretch.has_dip(self) -> Bool {
   @shape is :parabola(sag)
     and (dips(@start.rate, @end.rate, sag) or dips(-@start.rate, -@end.rate, -sag))
+}
+
+// Says whether a parabola goes below zero between two rates that aren't negative. It just touches
+// zero when the sag is (√start + √end)².
+pub fn dips(start: F64, end: F64, sag: F64) -> Bool {
+  start >= 0.0 and end >= 0.0 and sag > start + end + 2.0 * start.sqrt() * end.sqrt()
 }
 
 // Returns the area between two ticks of the stretch.
@@ -117,6 +122,3 @@ fn Stretch.line_at(self, tick: Tick) -> F64 {
 }
 
 pub fn Stretch.width(self) -> F64 { ticks_between(@start, @end) }
-
-// Ticks are subtracted before they become floats, which can't hold a count of nanoseconds.
-pub fn ticks_between(earlier: Reading, later: Reading) -> F64 { F64(later.tick - earlier.tick) }

@@ -1,7 +1,7 @@
 // Estimates a stretch's error, by fitting it again to a thinner set of readings.
 import ./fit { fit_stretch }
-import ./readings { Reading }
-import ./stretch { Stretch, ticks_between }
+import ./readings { Reading, ticks_between }
+import ./stretch { Stretch }
 
 // Thinned readings are at least this many stretch widths apart. Dropping every other reading isn't
 // enough, since in a burst the next one says just what the dropped one did.

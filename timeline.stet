@@ -1,7 +1,8 @@
 // Divides all of time into spans, each of which is either covered by a stretch or uncovered.
-import ./breaks { Jumps, Reason, break_before, is_run, is_unbroken, may_join, reason_at }
+import ./breaks { Gap, Reason, break_before, is_run, is_unbroken, may_join, reason_at }
 import ./fit { fit_stretch }
 import ./hole { Estimate, Hole }
+import ./jumps { Jumps }
 import ./readings { Reading, Tick, first_tick, last_tick }
 import ./stretch { Stretch }
 import ./thinning { estimate_error }
@@ -10,8 +11,6 @@ part proofs/timeline
 
 // A covered span holds the estimated error of its whole stretch.
 pub type Span = covered(Stretch, F64) | uncovered(Hole)
-
-pub data Gap { from: Tick, to: Tick, reason: Reason } where from <= to
 
 pub fn Span.from(self) -> Tick {
   match self {

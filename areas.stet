@@ -10,14 +10,18 @@ import ./jumps { Jumps }
 import ./meter
 import ./reach { fill_holes, is_filled_at, only_the_set_of_jumps_matters }
 import ./readings { first_tick, is_blank, last_tick }
-import ./search { Carried, first_reaching, first_reaching_in_hole, has_reached, reaches }
-import ./stretch
-import ./timeline {
-  Contents, Span, amount_of, are_measured_alike, contents, gaps_within, has_no_dip,
-  has_nonnegative_holes, has_runs_apart, is_estimate_in, is_nonnegative, is_one_part, is_one_span,
-  is_span_at, is_tiled, uncovered_ticks,
+import ./search {
+  Carried, first_reaching, first_reaching_in_hole, has_reached, is_one_part, is_one_span, reaches,
 }
+import ./span {
+  Span, are_measured_alike, has_no_dip, has_nonnegative_holes, is_tiled, tiles_are_in_order,
+}
+import ./stretch
+import ./timeline { has_runs_apart, is_span_at }
 import ./validation { is_valid, validate }
+import ./window {
+  Contents, amount_of, contents, gaps_within, is_estimate_in, is_nonnegative, uncovered_ticks,
+}
 
 part laws
 
@@ -219,7 +223,7 @@ pub fn Curve.total(self, from: Tick, to: Tick) -> Total fails BackwardWindow {
     // Nor does the estimated one.
     invariant if has_nonnegative_holes(@spans) { not (total.estimated_amount < 0.0) }
 
-    proof timeline.adds_next_span(spans, at, from, to)  // This keeps the proof quick.
+    proof window.adds_next_span(spans, at, from, to)  // This keeps the proof quick.
     total.add(span, max(from, span.from()), min(to, span.to()))
   }
 
@@ -259,7 +263,7 @@ pub fn Curve.running_totals(self, from: Tick, ticks: [Tick]) -> List<Total> fail
       invariant finished.is_total_of(spans[..at], from, last_tick)  // This keeps the proof quick.
       decreases spans.size - at
 
-      proof timeline.adds_next_span(spans, at, from, last_tick)  // This keeps the proof quick.
+      proof window.adds_next_span(spans, at, from, last_tick)  // This keeps the proof quick.
       finished.add(spans[at], max(from, spans[at].from()), spans[at].to())
       at += 1
     }
@@ -267,7 +271,7 @@ pub fn Curve.running_totals(self, from: Tick, ticks: [Tick]) -> List<Total> fail
     // The part of a span is never carried forward, so that this rounds just as `total` does.
     var total = finished
     total.add(spans[at], max(from, spans[at].from()), tick)
-    prove total.is_total_of(@spans, from, tick) by { timeline.stops_in(spans, at, from, tick) }
+    prove total.is_total_of(@spans, from, tick) by { window.stops_in(spans, at, from, tick) }
     totals.push(total)
     previous = tick
   }
@@ -305,7 +309,7 @@ pub fn Curve.when_reached(self, from: Tick, amount: F64, basis: Basis = :measure
   if amount.is_nan() { fail NotANumber {} }
 
   var total = Total {}
-  proof timeline.other_spans_add_nothing(@spans, 0, 0, from, from)
+  proof window.other_spans_add_nothing(@spans, 0, 0, from, from)
   if has_reached(total.amount_on(basis), amount) { return Arrival { tick: from, total } }
   spans = @spans_in(from, last_tick)
   for at, span in spans {
@@ -319,9 +323,9 @@ pub fn Curve.when_reached(self, from: Tick, amount: F64, basis: Basis = :measure
     start = max(from, span.from())
     spec before = contents(spans[..at], from, last_tick)
     prove every tick in start..=span.to() {
-      identical(contents(@spans, from, tick), timeline.with_part(before, span, start, tick))
+      identical(contents(@spans, from, tick), window.with_part(before, span, start, tick))
     } by {
-      timeline.stops_in(spans, at, from, tick)
+      window.stops_in(spans, at, from, tick)
     }
 
     if total.search_span(span, start, amount, basis) is some(tick) {
@@ -391,7 +395,7 @@ pub fn Curve.estimates(self, from: Tick, to: Tick) -> List<Estimate> fails Backw
       any other in @spans { is_estimate_in(estimate, other, from, to) }
     }
 
-    proof timeline.adds_next_span(spans, at, from, to)  // This keeps the proof quick.
+    proof window.adds_next_span(spans, at, from, to)  // This keeps the proof quick.
     :uncovered(hole) = span else continue
     if hole.estimate(:forward, from, to) is some(estimate) { estimates.push(estimate) }
     if hole.estimate(:backward, from, to) is some(estimate) { estimates.push(estimate) }
@@ -441,14 +445,14 @@ fn Curve.spans_in(self, from: Tick, to: Tick) -> [Span] {
 
   claim gaps_within(result, from, to) == gaps_within(@spans, from, to)
 
-  proof timeline.tiles_are_in_order(@spans)
+  proof tiles_are_in_order(@spans)
   first = @spans.partition_point(span => span.to() < from)
   end = @spans.partition_point(span => span.from() <= to)
-  proof timeline.other_spans_add_nothing(@spans, first, end, from, to)
+  proof window.other_spans_add_nothing(@spans, first, end, from, to)
   prove every stop in from..=to {
     identical(contents(@spans[first..end], from, stop), contents(@spans, from, stop))
   } by {
-    timeline.other_spans_add_nothing(@spans, first, end, from, stop)
+    window.other_spans_add_nothing(@spans, first, end, from, stop)
   }
 
   @spans[first..end]
@@ -502,7 +506,7 @@ spec fn Total.reaches_in(
 ) -> Bool {
   require span.from() <= from <= to <= span.to()
 
-  is_reached_by(timeline.with_part(@held(), span, from, to), target, basis)
+  is_reached_by(window.with_part(@held(), span, from, to), target, basis)
 }
 
 // Adds the part of a span that lies between two of its ticks.
@@ -511,7 +515,7 @@ fn Total.add(edit self, span: Span, from: Tick, to: Tick) {
   proved require @covered >= 0 and @uncovered >= 0 and @covered + @uncovered <= from - first_tick
   proved require 0 <= @estimated_ticks <= @uncovered
 
-  claim identical(@held(), timeline.with_part((old self).held(), span, from, to))
+  claim identical(@held(), window.with_part((old self).held(), span, from, to))
   claim if span is :uncovered(hole)
       and hole.is_nonnegative()
       and not (old @estimated_amount < 0.0) {

@@ -58,9 +58,9 @@ pub proof fn no_rule_crosses_a_break(
       and Curve(kept[start..end], max_gap) returns alone {
     prove breaks.is_run(run, 0, run.size, [], max_gap)
     prove identical(whole.spans[start + 1..end], alone.spans[1..run.size])
-    timeline.tiles_are_in_order(whole.spans)
-    timeline.other_spans_add_nothing(whole.spans, start + 1, end, from, to)
-    timeline.other_spans_add_nothing(alone.spans, 1, run.size, from, to)
+    tiles_are_in_order(whole.spans)
+    window.other_spans_add_nothing(whole.spans, start + 1, end, from, to)
+    window.other_spans_add_nothing(alone.spans, 1, run.size, from, to)
   }
 }
 
@@ -176,8 +176,8 @@ pub proof fn estimates_change_nothing_measured(
 
   if Curve(readings, max_gap, jumps, reach, decaying_tails, range) returns curve
       and Curve(readings, max_gap, jumps, range: range) returns plain {
-    timeline.measures_are_kept(curve.spans, plain.spans, from, to)
-    timeline.empty_holes_add_nothing(plain.spans, from, to)
+    window.measures_are_kept(curve.spans, plain.spans, from, to)
+    window.empty_holes_add_nothing(plain.spans, from, to)
   }
 }
 

@@ -4,7 +4,8 @@ import ./decay { fit_tail }
 import ./hole { Hole }
 import ./jumps { Jumps }
 import ./readings { Reading, Tick, is_blank }
-import ./timeline { Span, are_measured_alike, has_runs_apart, is_span_at }
+import ./span { Span, are_measured_alike, has_no_estimates }
+import ./timeline { has_runs_apart, is_span_at }
 
 part proofs/reach
 
@@ -87,7 +88,7 @@ pub fn fill_holes(
 ) {
   require spans.size == readings.size + 1, reach >= 0
   proved require every at, span in spans { is_span_at(span, readings, at, jumps.ticks, max_gap) }
-  proved require timeline.has_no_estimates(spans)
+  proved require has_no_estimates(spans)
 
   claim are_measured_alike(spans, old spans)
   claim every at, span in spans { is_span_at(span, readings, at, jumps.ticks, max_gap) }

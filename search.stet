@@ -2,8 +2,9 @@
 import ./bisection { bisect }
 import ./hole { Direction, Estimate, Hole }
 import ./readings { Tick }
+import ./span { Span }
 import ./stretch { Stretch, is_part_of }
-import ./timeline { is_one_part, plus, plus_hole }
+import ./window { plus, plus_hole }
 
 // A total starts at zero, so it rises to a positive target and falls to a negative one.
 pub spec fn reaches(total: F64, target: F64) -> Bool {
@@ -122,6 +123,21 @@ fn first_reaching_in_estimate(
   stretch = try hole.stretch(direction)
   if from >= stretch.end.tick { return none }
   first_reaching(stretch, max(from, stretch.start.tick), carried, target)
+}
+
+// No reading, and no end of an estimate, lies from one tick up to just before a later one.
+pub spec fn is_one_span(spans: [Span], from: Int, to: Int) -> Bool {
+  any span in spans { is_one_part(span, from, to) }
+}
+
+pub spec fn is_one_part(span: Span, from: Int, to: Int) -> Bool {
+  match span {
+    :covered(_, _) => span.from() < from and to <= span.to()
+    :uncovered(hole) => {
+      (span.from() < from and to <= hole.forward_to)
+        or (hole.backward_from < from and to <= span.to())
+    }
+  }
 }
 
 spec fn reaches_with(carried: Carried, part: Estimate?, target: F64) -> Bool {

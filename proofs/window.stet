@@ -1,15 +1,5 @@
-// Lemmas about lists of spans.
-part of timeline
-
-pub proof fn tiles_are_in_order(spans: [Span]) {
-  require every at in 1..spans.size { spans[at - 1].to() == spans[at].from() }
-
-  claim every later in 0..spans.size {
-    every earlier in 0..later { spans[earlier].to() <= spans[later].from() }
-  }
-
-  if spans.size > 1 { tiles_are_in_order(spans[..spans.size - 1]) }
-}
+// Shows how the contents of a window are made up from those of its spans.
+part of window
 
 // Only the spans from `first` up to `end` have any ticks in the window.
 pub spec fn holds_window(spans: [Span], first: Int, end: Int, from: Int, to: Int) -> Bool {
@@ -37,27 +27,6 @@ pub proof fn ended_spans_are_whole(spans: [Span], from: Tick, to: Tick) {
   claim identical(contents(spans, from, to), contents(spans, from, last_tick))
 
   if spans.size > 0 { ended_spans_are_whole(spans[..spans.size - 1], from, to) }
-}
-
-// Returns the contents of a window that stops in a span, given those of the spans before it.
-pub spec fn with_part(before: Contents, span: Span, from: Tick, to: Tick) -> Contents {
-  require span.from() <= from <= to <= span.to()
-
-  if from == to { return before }
-  match span {
-    :covered(stretch, error) => Contents {
-      ..before,
-      amount: before.amount + stretch.area(from, to),
-      error: before.error + error * (F64(to - from) / stretch.width()),
-      covered: before.covered + to - from,
-    }
-    :uncovered(hole) => Contents {
-      ..before,
-      uncovered: before.uncovered + to - from,
-      estimated_ticks: before.estimated_ticks + ticks_in_hole(hole, from, to),
-      estimated_amount: plus_hole(before.estimated_amount, hole, from, to),
-    }
-  }
 }
 
 // A window that stops in the span at an index has all of the earlier ones, and none of the later.

@@ -1,5 +1,5 @@
 // The range of rates that a meter can measure, and which readings it leaves out.
-import ./readings { Reading, Tick, blank, is_blank }
+import ./readings { Reading, Tick, blank, is_blank, is_in_order }
 import ./validation { is_valid, max_rate }
 
 part proofs/meter
@@ -119,8 +119,4 @@ pub spec fn is_given(
 
 spec fn is_first_of_pair(readings: [Reading], at: Int) -> Bool {
   0 <= at < readings.size - 1 and readings[at].tick == readings[at + 1].tick
-}
-
-pub spec fn is_in_order(readings: [Reading]) -> Bool {
-  every at in 1..readings.size { readings[at - 1].tick <= readings[at].tick }
 }

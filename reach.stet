@@ -3,11 +3,27 @@ import ./breaks { Gap, is_just_after_jump, may_join }
 import ./decay { fit_tail }
 import ./hole { Hole }
 import ./jumps { Jumps }
-import ./readings { Reading, Tick, is_blank }
+import ./readings { Reading, Tick, is_blank, is_in_order }
 import ./span { Span, are_measured_alike, has_no_estimates }
-import ./timeline { has_runs_apart, is_span_at }
+import ./timeline { has_runs_apart, is_span_at, lay_out }
 
 part proofs/reach
+
+// Returns all of a curve's spans, with their estimates.
+pub fn spans_of(
+  readings: [Reading],
+  jumps: Jumps,
+  max_gap: Int,
+  reach: Int,
+  decaying_tails: Bool,
+) -> List<Span> {
+  require reach >= 0
+  proved require is_in_order(readings)
+
+  var spans = lay_out(readings, jumps, max_gap)
+  fill_holes(edit spans, readings, jumps, max_gap, reach, decaying_tails)
+  spans
+}
 
 // If the span that ends at the reading at an index is uncovered, it has just the estimates that the
 // readings at its ends should give it.

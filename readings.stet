@@ -18,6 +18,10 @@ pub data Reading { tick: Tick, rate: F64 }
 // Ticks are subtracted before they become floats, which can't hold a count of nanoseconds.
 pub fn ticks_between(earlier: Reading, later: Reading) -> F64 { F64(later.tick - earlier.tick) }
 
+pub spec fn is_in_order(readings: [Reading]) -> Bool {
+  every at in 1..readings.size { readings[at - 1].tick <= readings[at].tick }
+}
+
 // A blank has no rate, and takes the place of a pair's second reading if just that is left out.
 // Without it, the first would be taken for the rate after the jump. It's joined to nothing, and
 // nothing is estimated from it. A caller can't give one, since `validate` refuses NaN.

@@ -4,7 +4,8 @@ import ./hole { Direction, Estimate, Hole }
 import ./readings { Tick }
 import ./span { Span }
 import ./stretch { Stretch, is_part_of }
-import ./window { plus, plus_hole }
+import ./total { Basis, Total }
+import ./window { Contents, plus, plus_hole, with_part }
 
 // A total starts at zero, so it rises to a positive target and falls to a negative one.
 pub spec fn reaches(total: F64, target: F64) -> Bool {
@@ -24,6 +25,67 @@ pub data Carried { growing: F64, fixed: F64 = 0.0 }
 pub fn Carried.sum(self) -> F64 { @growing + @fixed }
 
 pub fn Carried.plus(self, area: F64) -> F64 { (@growing + area) + @fixed }
+
+// Returns the first tick of a span at which the target is reached, given the total at the tick
+// `from`, which falls short.
+pub fn first_reaching_in_span(
+  total: Total,
+  span: Span,
+  from: Tick,
+  target: F64,
+  basis: Basis,
+) -> Tick? {
+  require span.from() <= from <= span.to()
+  proved require not is_reached_by(total.held(), target, basis)
+
+  claim if result is some(tick) {
+    from < tick <= span.to()
+      and reaches_in_span(total, span, from, tick, target, basis)
+      and not reaches_in_span(total, span, from, tick - 1, target, basis)
+  }
+
+  claim every tick in from..=span.to() {
+    if reaches_in_span(total, span, from, tick, target, basis) {
+      result is some(found) and (found <= tick or is_one_part(span, tick, found))
+    }
+  }
+
+  proof parts_join_alike(total.amount, total.estimated_amount, target)
+  match span {
+    :covered(stretch, _) => {
+      prove every tick in from..=span.to() {
+        reaches(total.amount + stretch.area(from, tick) + 0.0, target)
+          == reaches(total.amount + stretch.area(from, tick), target)
+      }
+
+      fixed = if basis is :overall { total.estimated_amount } else { 0.0 }
+      first_reaching(stretch, from, Carried { growing: total.amount, fixed }, target)
+    }
+    :uncovered(hole) => {
+      if basis is :measured { return none }
+
+      carried = Carried { growing: total.estimated_amount, fixed: total.amount }
+      first_reaching_in_hole(hole, from, carried, target)
+    }
+  }
+}
+
+spec fn reaches_in_span(
+  total: Total,
+  span: Span,
+  from: Tick,
+  to: Tick,
+  target: F64,
+  basis: Basis,
+) -> Bool {
+  require span.from() <= from <= to <= span.to()
+
+  is_reached_by(with_part(total.held(), span, from, to), target, basis)
+}
+
+pub spec fn is_reached_by(held: Contents, amount: F64, basis: Basis) -> Bool {
+  reaches(if basis is :overall { held.amount + held.estimated_amount } else { held.amount }, amount)
+}
 
 // Returns the first tick of a stretch at which the target is reached, given that the total stands
 // at `carried` at the tick `from`, and that this falls short.

@@ -1,10 +1,42 @@
-// Says what a window of time holds, for the claims about totals, estimates and gaps.
+// Finds the spans in a window of time, and says what the window holds, for the claims about totals,
+// estimates and gaps.
 import ./breaks { Gap }
 import ./hole { Estimate, Hole }
 import ./readings { Tick, last_tick }
-import ./span { Span, are_measured_alike, overlap }
+import ./span { Span, are_measured_alike, is_tiled, overlap, tiles_are_in_order }
 
 part proofs/window
+
+// Returns the spans that overlap or touch a window.
+pub fn spans_in(spans: [Span], from: Tick, to: Tick) -> [Span] {
+  require from <= to
+  proved require is_tiled(spans)
+
+  claim result.size > 0 and result[0].from() <= from and to <= result[result.size - 1].to()
+  claim every at in 1..result.size { result[at - 1].to() == result[at].from() }
+  claim every span in result {
+    any other in spans { identical(span, other) }
+  }
+
+  claim every span in result { from <= span.to() and span.from() <= to }
+  claim every stop in from..=to {
+    identical(contents(result, from, stop), contents(spans, from, stop))
+  }
+
+  claim gaps_within(result, from, to) == gaps_within(spans, from, to)
+
+  proof tiles_are_in_order(spans)
+  first = spans.partition_point(span => span.to() < from)
+  end = spans.partition_point(span => span.from() <= to)
+  proof other_spans_add_nothing(spans, first, end, from, to)
+  prove every stop in from..=to {
+    identical(contents(spans[first..end], from, stop), contents(spans, from, stop))
+  } by {
+    other_spans_add_nothing(spans, first, end, from, stop)
+  }
+
+  spans[first..end]
+}
 
 // All that a total says about a window.
 pub spec data Contents {
@@ -110,6 +142,17 @@ pub spec fn is_nonnegative(spans: [Span], from: Int, to: Int) -> Bool {
       stretch.start.rate >= 0.0 and stretch.end.rate >= 0.0
     }
   }
+}
+
+// The estimates are in order and inside the window, and none is empty or overlaps another.
+pub spec fn are_apart(estimates: [Estimate], from: Int, to: Int) -> Bool {
+  (every estimate in estimates { from <= estimate.from < estimate.to <= to })
+    and every at in 1..estimates.size { estimates[at - 1].to <= estimates[at].from }
+}
+
+pub spec fn adds_up_to(estimates: [Estimate], held: Contents) -> Bool {
+  estimates.sum(estimate => estimate.to - estimate.from) == held.estimated_ticks
+    and identical(amount_of(estimates), held.estimated_amount)
 }
 
 // Adds up a list of estimates, from the first on.

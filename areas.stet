@@ -10,9 +10,7 @@ import ./jumps { Jumps }
 import ./meter
 import ./reach { is_filled_at, only_the_set_of_jumps_matters, spans_of }
 import ./readings { is_blank, is_in_order, last_tick }
-import ./search {
-  first_reaching_in_span, has_reached, is_one_part, is_one_span, is_reached_by, reaches,
-}
+import ./search { find_arrival, is_arrival, misses_nothing, reaches }
 import ./span {
   Span, are_measured_alike, has_no_dip, has_nonnegative_holes, is_tiled, tiles_are_in_order,
 }
@@ -37,15 +35,12 @@ pub type Reason = breaks.Reason
 pub type Rule = stretch.Rule
 pub type Total = total.Total
 pub type Basis = total.Basis
+pub type Arrival = search.Arrival
 pub type Estimate = hole.Estimate
 pub type EstimateKind = hole.EstimateKind
 
 pub type MaxGap = Int where it >= 0
 pub type Reach = Int where it >= 0
-
-// When an amount was reached, and the total up to then. If that has uncovered ticks, the real
-// moment may have been another, since nothing was measured for them.
-pub data Arrival { tick: Tick, total: Total }
 
 // A window can't end before it starts.
 pub data BackwardWindow { from: Tick, to: Tick }
@@ -220,66 +215,11 @@ pub fn Curve.running_totals(self, from: Tick, ticks: [Tick]) -> List<Total> fail
 pub fn Curve.when_reached(self, from: Tick, amount: F64, basis: Basis = :measured) -> Arrival?
     fails NotANumber {
   claim fails == amount.is_nan()
-  claim if succeeds and result is some(arrival) {
-    arrival.total.accounts_for(from, arrival.tick)
-      and arrival.total.is_total_of(@spans, from, arrival.tick)
-      and is_reached_by(arrival.total.held(), amount, basis)
-  }
-
-  // It hadn't been reached a tick earlier.
-  claim if succeeds and result is some(arrival) and arrival.tick > from {
-    not @has_reached_at(from, arrival.tick - 1, amount, basis)
-  }
-
-  // If it's reached at some tick, the moment is found, and not in a later stretch or estimate.
-  claim if succeeds {
-    every tick in from..=last_tick {
-      if @has_reached_at(from, tick, amount, basis) {
-        result is some(arrival)
-          and (arrival.tick <= tick or is_one_span(@spans, tick, arrival.tick))
-      }
-    }
-  }
+  claim if succeeds and result is some(arrival) { is_arrival(arrival, @spans, from, amount, basis) }
+  claim if succeeds { misses_nothing(result, @spans, from, amount, basis) }
 
   if amount.is_nan() { fail NotANumber {} }
-
-  var total = Total {}
-  proof window.other_spans_add_nothing(@spans, 0, 0, from, from)
-  if has_reached(total.amount_on(basis), amount) { return Arrival { tick: from, total } }
-  spans = spans_in(@spans, from, last_tick)
-  for at, span in spans {
-    invariant total.accounts_for(from, if at == 0 { from } else { spans[at - 1].to() })
-    invariant total.is_total_of(spans[..at], from, last_tick)
-      and not is_reached_by(total.held(), amount, basis)
-    invariant every tick in from..=if at == 0 { from } else { spans[at - 1].to() } {
-      not @has_reached_at(from, tick, amount, basis)
-    }
-
-    start = max(from, span.from())
-    spec before = contents(spans[..at], from, last_tick)
-    prove every tick in start..=span.to() {
-      identical(contents(@spans, from, tick), window.with_part(before, span, start, tick))
-    } by {
-      window.stops_in(spans, at, from, tick)
-    }
-
-    if first_reaching_in_span(total, span, start, amount, basis) is some(tick) {
-      prove every earlier in start..tick {
-        if is_one_part(span, earlier, tick) { is_one_span(@spans, earlier, tick) }
-      }
-
-      total.add(span, start, tick)
-      return Arrival { tick, total }
-    }
-
-    total.add(span, start, span.to())
-  }
-
-  none
-}
-
-spec fn Curve.has_reached_at(self, from: Tick, tick: Tick, amount: F64, basis: Basis) -> Bool {
-  is_reached_by(contents(@spans, from, tick), amount, basis)
+  find_arrival(@spans, from, amount, basis)
 }
 
 // Returns the uncovered parts of a window in order, each with its reason.

@@ -1,34 +1,62 @@
-// Finds the tick within a stretch at which a running total gets to a target.
+// Finds the moment at which a running total gets to a target.
 import ./bisection { bisect }
 import ./hole { Direction, Estimate, Hole }
-import ./readings { Tick }
-import ./span { Span }
+import ./readings { Tick, last_tick }
+import ./span { Span, is_tiled }
 import ./stretch { Stretch, is_part_of }
 import ./total { Basis, Total }
-import ./window { Contents, plus, plus_hole, with_part }
+import ./window { Contents, contents, plus, plus_hole, spans_in, with_part }
 
-// A total starts at zero, so it rises to a positive target and falls to a negative one.
-pub spec fn reaches(total: F64, target: F64) -> Bool {
-  0.0 <= target <= total or (total <= target and target < 0.0)
+// When an amount was reached, and the total up to then. If that has uncovered ticks, the real
+// moment may have been another, since nothing was measured for them.
+pub data Arrival { tick: Tick, total: Total }
+
+// Returns the first tick at which the total since `from` reaches a target, and the total then.
+pub fn find_arrival(spans: [Span], from: Tick, target: F64, basis: Basis) -> Arrival? {
+  proved require is_tiled(spans)
+
+  claim if result is some(arrival) { is_arrival(arrival, spans, from, target, basis) }
+  claim misses_nothing(result, spans, from, target, basis)
+
+  var total = Total {}
+  proof window.other_spans_add_nothing(spans, 0, 0, from, from)
+  if has_reached(total.amount_on(basis), target) { return Arrival { tick: from, total } }
+  ahead = spans_in(spans, from, last_tick)
+  for at, span in ahead {
+    invariant total.accounts_for(from, if at == 0 { from } else { ahead[at - 1].to() })
+    invariant total.is_total_of(ahead[..at], from, last_tick)
+      and not is_reached_by(total.held(), target, basis)
+    invariant every tick in from..=if at == 0 { from } else { ahead[at - 1].to() } {
+      not has_reached_at(spans, from, tick, target, basis)
+    }
+
+    start = max(from, span.from())
+    spec before = contents(ahead[..at], from, last_tick)
+    prove every tick in start..=span.to() {
+      identical(contents(spans, from, tick), with_part(before, span, start, tick))
+    } by {
+      window.stops_in(ahead, at, from, tick)
+    }
+
+    if first_reaching_in_span(total, span, start, target, basis) is some(tick) {
+      prove every earlier in start..tick {
+        if is_one_part(span, earlier, tick) { is_one_span(spans, earlier, tick) }
+      }
+
+      total.add(span, start, tick)
+      return Arrival { tick, total }
+    }
+
+    proof window.adds_next_span(ahead, at, from, last_tick)  // This keeps the proof quick.
+    total.add(span, start, span.to())
+  }
+
+  none
 }
-
-pub fn has_reached(total: F64, target: F64) -> Bool {
-  claim result == reaches(total, target)
-
-  if target < 0.0 { total <= target } else { total >= target }
-}
-
-// A total in two parts. A stretch adds to just one of them, and they're joined afterward, so that a
-// search rounds just as an overall amount does.
-pub data Carried { growing: F64, fixed: F64 = 0.0 }
-
-pub fn Carried.sum(self) -> F64 { @growing + @fixed }
-
-pub fn Carried.plus(self, area: F64) -> F64 { (@growing + area) + @fixed }
 
 // Returns the first tick of a span at which the target is reached, given the total at the tick
 // `from`, which falls short.
-pub fn first_reaching_in_span(
+fn first_reaching_in_span(
   total: Total,
   span: Span,
   from: Tick,
@@ -70,71 +98,8 @@ pub fn first_reaching_in_span(
   }
 }
 
-spec fn reaches_in_span(
-  total: Total,
-  span: Span,
-  from: Tick,
-  to: Tick,
-  target: F64,
-  basis: Basis,
-) -> Bool {
-  require span.from() <= from <= to <= span.to()
-
-  is_reached_by(with_part(total.held(), span, from, to), target, basis)
-}
-
-pub spec fn is_reached_by(held: Contents, amount: F64, basis: Basis) -> Bool {
-  reaches(if basis is :overall { held.amount + held.estimated_amount } else { held.amount }, amount)
-}
-
-// Returns the first tick of a stretch at which the target is reached, given that the total stands
-// at `carried` at the tick `from`, and that this falls short.
-pub fn first_reaching(stretch: Stretch, from: Tick, carried: Carried, target: F64) -> Tick? {
-  require stretch.start.tick <= from <= stretch.end.tick
-  proved require not reaches(carried.sum(), target)
-
-  claim if result is some(tick) {
-    from < tick <= stretch.end.tick
-      and reaches(carried.plus(stretch.area(from, tick)), target)
-      and (tick - 1 == from or not reaches(carried.plus(stretch.area(from, tick - 1)), target))
-  }
-
-  claim if result is none {
-    every tick in from + 1..=stretch.end.tick {
-      not reaches(carried.plus(stretch.area(from, tick)), target)
-    }
-  }
-
-  if from == stretch.end.tick { return none }
-
-  // The total may pass the target and come back, but only by turning where the rate changes sign.
-  // So it moves one way between these stops.
-  (before_turn, after_turn) = stretch.ticks_around_turn(from)
-  var low = from
-  for stop in [before_turn, after_turn, stretch.end.tick] {
-    if stop <= low { continue }
-    if has_reached(carried.plus(stretch.area(from, stop)), target) {
-      return bisect(low, stop, tick => has_reached(carried.plus(stretch.area(from, tick)), target))
-    }
-
-    low = stop
-  }
-
-  prove every tick in from + 1..=stretch.end.tick {
-    not reaches(carried.plus(stretch.area(from, tick)), target)
-  } by {
-    stretch.part_is_within_a_stop(from, tick)
-    spec part = stretch.area(from, tick)
-    part_falls_short(carried, part, stretch.area(from, before_turn), target)
-    part_falls_short(carried, part, stretch.area(from, after_turn), target)
-    part_falls_short(carried, part, stretch.area(from, stretch.end.tick), target)
-  }
-
-  none
-}
-
-// Does the same for a hole, in which only the estimates add to the total.
-pub fn first_reaching_in_hole(hole: Hole, from: Tick, carried: Carried, target: F64) -> Tick? {
+// In a hole, only the estimates add to the total.
+fn first_reaching_in_hole(hole: Hole, from: Tick, carried: Carried, target: F64) -> Tick? {
   require hole.gap.from <= from <= hole.gap.to
   proved require not reaches(carried.sum(), target)
 
@@ -187,12 +152,136 @@ fn first_reaching_in_estimate(
   first_reaching(stretch, max(from, stretch.start.tick), carried, target)
 }
 
+// Returns the first tick of a stretch at which the target is reached, given that the total stands
+// at `carried` at the tick `from`, and that this falls short.
+fn first_reaching(stretch: Stretch, from: Tick, carried: Carried, target: F64) -> Tick? {
+  require stretch.start.tick <= from <= stretch.end.tick
+  proved require not reaches(carried.sum(), target)
+
+  claim if result is some(tick) {
+    from < tick <= stretch.end.tick
+      and reaches(carried.plus(stretch.area(from, tick)), target)
+      and (tick - 1 == from or not reaches(carried.plus(stretch.area(from, tick - 1)), target))
+  }
+
+  claim if result is none {
+    every tick in from + 1..=stretch.end.tick {
+      not reaches(carried.plus(stretch.area(from, tick)), target)
+    }
+  }
+
+  if from == stretch.end.tick { return none }
+
+  // The total may pass the target and come back, but only by turning where the rate changes sign.
+  // So it moves one way between these stops.
+  (before_turn, after_turn) = stretch.ticks_around_turn(from)
+  var low = from
+  for stop in [before_turn, after_turn, stretch.end.tick] {
+    if stop <= low { continue }
+    if has_reached(carried.plus(stretch.area(from, stop)), target) {
+      return bisect(low, stop, tick => has_reached(carried.plus(stretch.area(from, tick)), target))
+    }
+
+    low = stop
+  }
+
+  prove every tick in from + 1..=stretch.end.tick {
+    not reaches(carried.plus(stretch.area(from, tick)), target)
+  } by {
+    stretch.part_is_within_a_stop(from, tick)
+    spec part = stretch.area(from, tick)
+    part_falls_short(carried, part, stretch.area(from, before_turn), target)
+    part_falls_short(carried, part, stretch.area(from, after_turn), target)
+    part_falls_short(carried, part, stretch.area(from, stretch.end.tick), target)
+  }
+
+  none
+}
+
+fn has_reached(total: F64, target: F64) -> Bool {
+  claim result == reaches(total, target)
+
+  if target < 0.0 { total <= target } else { total >= target }
+}
+
+// A total in two parts. A stretch adds to just one of them, and they're joined afterward, so that a
+// search rounds just as an overall amount does.
+data Carried { growing: F64, fixed: F64 = 0.0 }
+
+fn Carried.sum(self) -> F64 { @growing + @fixed }
+
+fn Carried.plus(self, area: F64) -> F64 { (@growing + area) + @fixed }
+
+// The arrival holds the total up to its tick. That has reached the target, and a tick earlier it
+// hadn't.
+pub spec fn is_arrival(
+  arrival: Arrival,
+  spans: [Span],
+  from: Tick,
+  target: F64,
+  basis: Basis,
+) -> Bool {
+  arrival.total.accounts_for(from, arrival.tick)
+    and arrival.total.is_total_of(spans, from, arrival.tick)
+    and is_reached_by(arrival.total.held(), target, basis)
+    and (arrival.tick == from or not has_reached_at(spans, from, arrival.tick - 1, target, basis))
+}
+
+// If the target is reached at some tick, a moment is found, and not in a later stretch or estimate.
+pub spec fn misses_nothing(
+  found: Arrival?,
+  spans: [Span],
+  from: Tick,
+  target: F64,
+  basis: Basis,
+) -> Bool {
+  every tick in from..=last_tick {
+    if has_reached_at(spans, from, tick, target, basis) {
+      found is some(arrival) and (arrival.tick <= tick or is_one_span(spans, tick, arrival.tick))
+    }
+  }
+}
+
+// A total starts at zero, so it rises to a positive target and falls to a negative one.
+pub spec fn reaches(total: F64, target: F64) -> Bool {
+  0.0 <= target <= total or (total <= target and target < 0.0)
+}
+
+spec fn is_reached_by(held: Contents, amount: F64, basis: Basis) -> Bool {
+  reaches(if basis is :overall { held.amount + held.estimated_amount } else { held.amount }, amount)
+}
+
+spec fn has_reached_at(spans: [Span], from: Tick, tick: Tick, target: F64, basis: Basis) -> Bool {
+  is_reached_by(contents(spans, from, tick), target, basis)
+}
+
+spec fn reaches_in_span(
+  total: Total,
+  span: Span,
+  from: Tick,
+  to: Tick,
+  target: F64,
+  basis: Basis,
+) -> Bool {
+  require span.from() <= from <= to <= span.to()
+
+  is_reached_by(with_part(total.held(), span, from, to), target, basis)
+}
+
+spec fn reaches_in(hole: Hole, from: Tick, to: Tick, carried: Carried, target: F64) -> Bool {
+  reaches(plus_hole(carried.growing, hole, from, to) + carried.fixed, target)
+}
+
+spec fn reaches_with(carried: Carried, part: Estimate?, target: F64) -> Bool {
+  reaches(plus(carried.growing, part) + carried.fixed, target)
+}
+
 // No reading, and no end of an estimate, lies from one tick up to just before a later one.
-pub spec fn is_one_span(spans: [Span], from: Int, to: Int) -> Bool {
+spec fn is_one_span(spans: [Span], from: Int, to: Int) -> Bool {
   any span in spans { is_one_part(span, from, to) }
 }
 
-pub spec fn is_one_part(span: Span, from: Int, to: Int) -> Bool {
+spec fn is_one_part(span: Span, from: Int, to: Int) -> Bool {
   match span {
     :covered(_, _) => span.from() < from and to <= span.to()
     :uncovered(hole) => {
@@ -200,14 +289,6 @@ pub spec fn is_one_part(span: Span, from: Int, to: Int) -> Bool {
         or (hole.backward_from < from and to <= span.to())
     }
   }
-}
-
-spec fn reaches_with(carried: Carried, part: Estimate?, target: F64) -> Bool {
-  reaches(plus(carried.growing, part) + carried.fixed, target)
-}
-
-spec fn reaches_in(hole: Hole, from: Tick, to: Tick, carried: Carried, target: F64) -> Bool {
-  reaches(plus_hole(carried.growing, hole, from, to) + carried.fixed, target)
 }
 
 proof fn part_falls_short(carried: Carried, part: F64, whole: F64, target: F64) {
@@ -219,7 +300,7 @@ proof fn part_falls_short(carried: Carried, part: F64, whole: F64, target: F64) 
 }
 
 // A search may join a total's two parts in either order, or add a part that's zero.
-pub proof fn parts_join_alike(measured: F64, estimated: F64, target: F64) {
+proof fn parts_join_alike(measured: F64, estimated: F64, target: F64) {
   claim reaches(estimated + measured, target) == reaches(measured + estimated, target)
   claim reaches(measured + 0.0, target) == reaches(measured, target)
 }

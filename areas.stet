@@ -5,12 +5,12 @@ pub module
 must only panic explicitly
 
 import ./breaks
+import ./estimating { is_filled_at, only_the_set_of_jumps_matters, spans_of }
 import ./hole
 import ./jumps { Jumps }
 import ./meter
-import ./reach { is_filled_at, only_the_set_of_jumps_matters, spans_of }
 import ./readings { is_blank, is_in_order, last_tick }
-import ./search { find_arrival, is_arrival, misses_nothing, reaches }
+import ./search { find_arrival, is_arrival, meets, misses_nothing }
 import ./span {
   Span, are_measured_alike, has_no_dip, has_nonnegative_holes, is_tiled, tiles_are_in_order,
 }

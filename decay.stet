@@ -65,7 +65,7 @@ fn parabola_miss(a: Reading, b: Reading, c: Reading, d: Reading) -> F64 {
     * (ticks_between(a, b) * ticks_between(b, d) + ticks_between(a, c) * ticks_between(c, d))
 }
 
-// Says whether a rate moves toward zero, without reaching it.
+// Says whether a rate moves toward zero, without getting there.
 fn shrinks(earlier: Reading, later: Reading) -> Bool {
   0.0 < later.rate < earlier.rate or earlier.rate < later.rate < 0.0
 }

@@ -28,7 +28,7 @@ pub type Direction = forward | backward
 
 pub type EstimateKind = held | decay
 
-// What some uncovered time is taken to have held, going by the reading at `reading_tick`.
+// What some uncovered time is taken to add up to, going by the reading at `reading_tick`.
 pub data Estimate { from: Tick, to: Tick, reading_tick: Tick, kind: EstimateKind, amount: F64 }
 
 // Returns the part of one of the hole's two estimates that's inside a window, unless it's empty.

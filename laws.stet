@@ -14,14 +14,13 @@ pub proof fn running_totals_are_window_totals(curve: Curve, from: Tick, ticks: [
 pub proof fn arrival_agrees_with_total(curve: Curve, from: Tick, amount: F64) {
   claim if curve.when_reached(from, amount) returns some(arrival) {
     identical(arrival.total, curve.total(from, arrival.tick))
-      and (arrival.tick == from or not reaches(curve.total(from, arrival.tick - 1).amount, amount))
+      and (arrival.tick == from or not meets(curve.total(from, arrival.tick - 1).amount, amount))
   }
 
   claim if curve.when_reached(from, amount, :overall) returns some(arrival) {
     identical(arrival.total, curve.total(from, arrival.tick))
-      and reaches(arrival.total.overall(), amount)
-      and (arrival.tick == from
-        or not reaches(curve.total(from, arrival.tick - 1).overall(), amount))
+      and meets(arrival.total.overall(), amount)
+      and (arrival.tick == from or not meets(curve.total(from, arrival.tick - 1).overall(), amount))
   }
 }
 

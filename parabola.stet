@@ -18,11 +18,11 @@ pub fn fit_sag(run: [Reading], at: Int) -> F64? {
   // Specks rule a parabola out for both of its stretches, wherever it would have been used.
   spec ticks = ticks_between(run[at], run[at + 1])
   claim if at >= 1 and ticks_between(run[at - 1], run[at]) * max_crowding >= ticks {
-    result is none or not specks_hide_a_dip(run[at - 1], run[at], run[at + 1])
+    result is none or not dips_with_specks_at_zero(run[at - 1], run[at], run[at + 1])
   }
 
   claim if at + 2 < run.size and ticks_between(run[at + 1], run[at + 2]) * max_crowding >= ticks {
-    result is none or not specks_hide_a_dip(run[at], run[at + 1], run[at + 2])
+    result is none or not dips_with_specks_at_zero(run[at], run[at + 1], run[at + 2])
   }
 
   (start, end) = (run[at], run[at + 1])
@@ -71,8 +71,9 @@ fn usable_bend(a: Reading, b: Reading, c: Reading) -> F64? {
   bend
 }
 
-// The parabola would have been given up for crossing zero, had its specks read zero.
-spec fn specks_hide_a_dip(a: Reading, b: Reading, c: Reading) -> Bool {
+// The parabola would have been given up for crossing zero, had its specks, if it has any, read
+// zero.
+spec fn dips_with_specks_at_zero(a: Reading, b: Reading, c: Reading) -> Bool {
   judge(zero_if_speck(a, b, c), zero_if_speck(b, a, c), zero_if_speck(c, a, b)) is :crosses_zero
 }
 

@@ -1,4 +1,4 @@
-// Finds the moment at which a running total gets to a target.
+// Finds the moment at which a running total meets a target.
 import ./bisection { bisect }
 import ./hole { Direction, Estimate, Hole }
 import ./readings { Tick, last_tick }
@@ -11,7 +11,7 @@ import ./window { Contents, contents, plus, plus_hole, spans_in, with_part }
 // moment may have been another, since nothing was measured for them.
 pub data Arrival { tick: Tick, total: Total }
 
-// Returns the first tick at which the total since `from` reaches a target, and the total then.
+// Returns the first tick at which the total since `from` meets a target, and the total then.
 pub fn find_arrival(spans: [Span], from: Tick, target: F64, basis: Basis) -> Arrival? {
   proved require is_tiled(spans)
 
@@ -20,14 +20,14 @@ pub fn find_arrival(spans: [Span], from: Tick, target: F64, basis: Basis) -> Arr
 
   var total = Total {}
   proof window.other_spans_add_nothing(spans, 0, 0, from, from)
-  if has_reached(total.amount_on(basis), target) { return Arrival { tick: from, total } }
+  if has_met(total.amount_on(basis), target) { return Arrival { tick: from, total } }
   ahead = spans_in(spans, from, last_tick)
   for at, span in ahead {
     invariant total.accounts_for(from, if at == 0 { from } else { ahead[at - 1].to() })
     invariant total.is_total_of(ahead[..at], from, last_tick)
-      and not is_reached_by(total.held(), target, basis)
+      and not is_met_by(total.contents(), target, basis)
     invariant every tick in from..=if at == 0 { from } else { ahead[at - 1].to() } {
-      not has_reached_at(spans, from, tick, target, basis)
+      not is_met_at(spans, from, tick, target, basis)
     }
 
     start = max(from, span.from())
@@ -38,7 +38,7 @@ pub fn find_arrival(spans: [Span], from: Tick, target: F64, basis: Basis) -> Arr
       window.stops_in(ahead, at, from, tick)
     }
 
-    if first_reaching_in_span(total, span, start, target, basis) is some(tick) {
+    if moment_in_span(total, span, start, target, basis) is some(tick) {
       prove every earlier in start..tick {
         if is_one_part(span, earlier, tick) { is_one_span(spans, earlier, tick) }
       }
@@ -54,26 +54,20 @@ pub fn find_arrival(spans: [Span], from: Tick, target: F64, basis: Basis) -> Arr
   none
 }
 
-// Returns the first tick of a span at which the target is reached, given the total at the tick
+// Returns the first tick of a span at which the target is met, given the total at the tick
 // `from`, which falls short.
-fn first_reaching_in_span(
-  total: Total,
-  span: Span,
-  from: Tick,
-  target: F64,
-  basis: Basis,
-) -> Tick? {
+fn moment_in_span(total: Total, span: Span, from: Tick, target: F64, basis: Basis) -> Tick? {
   require span.from() <= from <= span.to()
-  proved require not is_reached_by(total.held(), target, basis)
+  proved require not is_met_by(total.contents(), target, basis)
 
   claim if result is some(tick) {
     from < tick <= span.to()
-      and reaches_in_span(total, span, from, tick, target, basis)
-      and not reaches_in_span(total, span, from, tick - 1, target, basis)
+      and meets_in_span(total, span, from, tick, target, basis)
+      and not meets_in_span(total, span, from, tick - 1, target, basis)
   }
 
   claim every tick in from..=span.to() {
-    if reaches_in_span(total, span, from, tick, target, basis) {
+    if meets_in_span(total, span, from, tick, target, basis) {
       result is some(found) and (found <= tick or is_one_part(span, tick, found))
     }
   }
@@ -82,91 +76,91 @@ fn first_reaching_in_span(
   match span {
     :covered(stretch, _) => {
       prove every tick in from..=span.to() {
-        reaches(total.amount + stretch.area(from, tick) + 0.0, target)
-          == reaches(total.amount + stretch.area(from, tick), target)
+        meets(total.amount + stretch.area(from, tick) + 0.0, target)
+          == meets(total.amount + stretch.area(from, tick), target)
       }
 
       fixed = if basis is :overall { total.estimated_amount } else { 0.0 }
-      first_reaching(stretch, from, Carried { growing: total.amount, fixed }, target)
+      moment_in_stretch(stretch, from, Carried { growing: total.amount, fixed }, target)
     }
     :uncovered(hole) => {
       if basis is :measured { return none }
 
       carried = Carried { growing: total.estimated_amount, fixed: total.amount }
-      first_reaching_in_hole(hole, from, carried, target)
+      moment_in_hole(hole, from, carried, target)
     }
   }
 }
 
 // In a hole, only the estimates add to the total.
-fn first_reaching_in_hole(hole: Hole, from: Tick, carried: Carried, target: F64) -> Tick? {
+fn moment_in_hole(hole: Hole, from: Tick, carried: Carried, target: F64) -> Tick? {
   require hole.gap.from <= from <= hole.gap.to
-  proved require not reaches(carried.sum(), target)
+  proved require not meets(carried.sum(), target)
 
   claim if result is some(tick) {
     from < tick <= hole.gap.to
-      and reaches_in(hole, from, tick, carried, target)
-      and not reaches_in(hole, from, tick - 1, carried, target)
+      and meets_in_hole(hole, from, tick, carried, target)
+      and not meets_in_hole(hole, from, tick - 1, carried, target)
   }
 
   claim every tick in from..=hole.gap.to {
-    if reaches_in(hole, from, tick, carried, target) {
+    if meets_in_hole(hole, from, tick, carried, target) {
       result is some(found) and (found <= tick or is_one_part(:uncovered(hole), tick, found))
     }
   }
 
-  if first_reaching_in_estimate(hole, :forward, from, carried, target) is some(tick) { return tick }
+  if moment_in_estimate(hole, :forward, from, carried, target) is some(tick) { return tick }
 
   var later = carried
   if hole.estimate(:forward, from, hole.gap.to) is some(estimate) {
     later.growing += estimate.amount
   }
 
-  first_reaching_in_estimate(hole, :backward, from, later, target)
+  moment_in_estimate(hole, :backward, from, later, target)
 }
 
-fn first_reaching_in_estimate(
+fn moment_in_estimate(
   hole: Hole,
   direction: Direction,
   from: Tick,
   carried: Carried,
   target: F64,
 ) -> Tick? {
-  proved require not reaches(carried.sum(), target)
+  proved require not meets(carried.sum(), target)
 
   claim if result is some(tick) {
     hole.stretch(direction) is some(stretch)
       and max(from, stretch.start.tick) < tick <= stretch.end.tick
-      and reaches_with(carried, hole.estimate(direction, from, tick), target)
-      and not reaches_with(carried, hole.estimate(direction, from, tick - 1), target)
+      and meets_with(carried, hole.estimate(direction, from, tick), target)
+      and not meets_with(carried, hole.estimate(direction, from, tick - 1), target)
   }
 
   claim if result is none {
     every tick in from..=hole.gap.to {
-      not reaches_with(carried, hole.estimate(direction, from, tick), target)
+      not meets_with(carried, hole.estimate(direction, from, tick), target)
     }
   }
 
   stretch = try hole.stretch(direction)
   if from >= stretch.end.tick { return none }
-  first_reaching(stretch, max(from, stretch.start.tick), carried, target)
+  moment_in_stretch(stretch, max(from, stretch.start.tick), carried, target)
 }
 
-// Returns the first tick of a stretch at which the target is reached, given that the total stands
+// Returns the first tick of a stretch at which the target is met, given that the total stands
 // at `carried` at the tick `from`, and that this falls short.
-fn first_reaching(stretch: Stretch, from: Tick, carried: Carried, target: F64) -> Tick? {
+fn moment_in_stretch(stretch: Stretch, from: Tick, carried: Carried, target: F64) -> Tick? {
   require stretch.start.tick <= from <= stretch.end.tick
-  proved require not reaches(carried.sum(), target)
+  proved require not meets(carried.sum(), target)
 
   claim if result is some(tick) {
     from < tick <= stretch.end.tick
-      and reaches(carried.plus(stretch.area(from, tick)), target)
-      and (tick - 1 == from or not reaches(carried.plus(stretch.area(from, tick - 1)), target))
+      and meets(carried.plus(stretch.area(from, tick)), target)
+      and (tick - 1 == from or not meets(carried.plus(stretch.area(from, tick - 1)), target))
   }
 
   claim if result is none {
     every tick in from + 1..=stretch.end.tick {
-      not reaches(carried.plus(stretch.area(from, tick)), target)
+      not meets(carried.plus(stretch.area(from, tick)), target)
     }
   }
 
@@ -178,15 +172,15 @@ fn first_reaching(stretch: Stretch, from: Tick, carried: Carried, target: F64) -
   var low = from
   for stop in [before_turn, after_turn, stretch.end.tick] {
     if stop <= low { continue }
-    if has_reached(carried.plus(stretch.area(from, stop)), target) {
-      return bisect(low, stop, tick => has_reached(carried.plus(stretch.area(from, tick)), target))
+    if has_met(carried.plus(stretch.area(from, stop)), target) {
+      return bisect(low, stop, tick => has_met(carried.plus(stretch.area(from, tick)), target))
     }
 
     low = stop
   }
 
   prove every tick in from + 1..=stretch.end.tick {
-    not reaches(carried.plus(stretch.area(from, tick)), target)
+    not meets(carried.plus(stretch.area(from, tick)), target)
   } by {
     stretch.part_is_within_a_stop(from, tick)
     spec part = stretch.area(from, tick)
@@ -198,8 +192,8 @@ fn first_reaching(stretch: Stretch, from: Tick, carried: Carried, target: F64) -
   none
 }
 
-fn has_reached(total: F64, target: F64) -> Bool {
-  claim result == reaches(total, target)
+fn has_met(total: F64, target: F64) -> Bool {
+  claim result == meets(total, target)
 
   if target < 0.0 { total <= target } else { total >= target }
 }
@@ -212,7 +206,7 @@ fn Carried.sum(self) -> F64 { @growing + @fixed }
 
 fn Carried.plus(self, area: F64) -> F64 { (@growing + area) + @fixed }
 
-// The arrival holds the total up to its tick. That has reached the target, and a tick earlier it
+// The arrival holds the total up to its tick. That has met the target, and a tick earlier it
 // hadn't.
 pub spec fn is_arrival(
   arrival: Arrival,
@@ -223,11 +217,11 @@ pub spec fn is_arrival(
 ) -> Bool {
   arrival.total.accounts_for(from, arrival.tick)
     and arrival.total.is_total_of(spans, from, arrival.tick)
-    and is_reached_by(arrival.total.held(), target, basis)
-    and (arrival.tick == from or not has_reached_at(spans, from, arrival.tick - 1, target, basis))
+    and is_met_by(arrival.total.contents(), target, basis)
+    and (arrival.tick == from or not is_met_at(spans, from, arrival.tick - 1, target, basis))
 }
 
-// If the target is reached at some tick, a moment is found, and not in a later stretch or estimate.
+// If the target is met at some tick, a moment is found, and not in a later stretch or estimate.
 pub spec fn misses_nothing(
   found: Arrival?,
   spans: [Span],
@@ -236,26 +230,29 @@ pub spec fn misses_nothing(
   basis: Basis,
 ) -> Bool {
   every tick in from..=last_tick {
-    if has_reached_at(spans, from, tick, target, basis) {
+    if is_met_at(spans, from, tick, target, basis) {
       found is some(arrival) and (arrival.tick <= tick or is_one_span(spans, tick, arrival.tick))
     }
   }
 }
 
 // A total starts at zero, so it rises to a positive target and falls to a negative one.
-pub spec fn reaches(total: F64, target: F64) -> Bool {
+pub spec fn meets(total: F64, target: F64) -> Bool {
   0.0 <= target <= total or (total <= target and target < 0.0)
 }
 
-spec fn is_reached_by(held: Contents, amount: F64, basis: Basis) -> Bool {
-  reaches(if basis is :overall { held.amount + held.estimated_amount } else { held.amount }, amount)
+spec fn is_met_by(inside: Contents, amount: F64, basis: Basis) -> Bool {
+  meets(
+    if basis is :overall { inside.amount + inside.estimated_amount } else { inside.amount },
+    amount,
+  )
 }
 
-spec fn has_reached_at(spans: [Span], from: Tick, tick: Tick, target: F64, basis: Basis) -> Bool {
-  is_reached_by(contents(spans, from, tick), target, basis)
+spec fn is_met_at(spans: [Span], from: Tick, tick: Tick, target: F64, basis: Basis) -> Bool {
+  is_met_by(contents(spans, from, tick), target, basis)
 }
 
-spec fn reaches_in_span(
+spec fn meets_in_span(
   total: Total,
   span: Span,
   from: Tick,
@@ -265,15 +262,15 @@ spec fn reaches_in_span(
 ) -> Bool {
   require span.from() <= from <= to <= span.to()
 
-  is_reached_by(with_part(total.held(), span, from, to), target, basis)
+  is_met_by(with_part(total.contents(), span, from, to), target, basis)
 }
 
-spec fn reaches_in(hole: Hole, from: Tick, to: Tick, carried: Carried, target: F64) -> Bool {
-  reaches(plus_hole(carried.growing, hole, from, to) + carried.fixed, target)
+spec fn meets_in_hole(hole: Hole, from: Tick, to: Tick, carried: Carried, target: F64) -> Bool {
+  meets(plus_hole(carried.growing, hole, from, to) + carried.fixed, target)
 }
 
-spec fn reaches_with(carried: Carried, part: Estimate?, target: F64) -> Bool {
-  reaches(plus(carried.growing, part) + carried.fixed, target)
+spec fn meets_with(carried: Carried, part: Estimate?, target: F64) -> Bool {
+  meets(plus(carried.growing, part) + carried.fixed, target)
 }
 
 // No reading, and no end of an estimate, lies from one tick up to just before a later one.
@@ -293,14 +290,14 @@ spec fn is_one_part(span: Span, from: Int, to: Int) -> Bool {
 
 proof fn part_falls_short(carried: Carried, part: F64, whole: F64, target: F64) {
   claim if is_part_of(part, whole)
-      and not reaches(carried.sum(), target)
-      and not reaches(carried.plus(whole), target) {
-    not reaches(carried.plus(part), target)
+      and not meets(carried.sum(), target)
+      and not meets(carried.plus(whole), target) {
+    not meets(carried.plus(part), target)
   }
 }
 
 // A search may join a total's two parts in either order, or add a part that's zero.
 proof fn parts_join_alike(measured: F64, estimated: F64, target: F64) {
-  claim reaches(estimated + measured, target) == reaches(measured + estimated, target)
-  claim reaches(measured + 0.0, target) == reaches(measured, target)
+  claim meets(estimated + measured, target) == meets(measured + estimated, target)
+  claim meets(measured + 0.0, target) == meets(measured, target)
 }

@@ -24,8 +24,8 @@ pub fn estimate_error(run: [Reading], at: Int, stretch: Stretch) -> F64 {
   (from, to) = (stretch.start.tick, stretch.end.tick)
 
   // This is decided in whole ticks, since the spacing below rounds for a very long stretch.
-  reach = max(from - first.tick, last.tick - to)
-  if reach < (to - from).ceil_div(2) { return compare_with_lines(stretch, first, last) }
+  overhang = max(from - first.tick, last.tick - to)
+  if overhang < (to - from).ceil_div(2) { return compare_with_lines(stretch, first, last) }
 
   area = stretch.area(from, to)
   width = ticks_between(stretch.start, stretch.end)
@@ -38,12 +38,11 @@ pub fn estimate_error(run: [Reading], at: Int, stretch: Stretch) -> F64 {
     worst = max(worst else 0.0, change)
   }
 
-  // That rounding can also leave no thinner set for a run that only just reaches far enough.
+  // That rounding can also leave no thinner set for a run that only just overhangs far enough.
   worst else compare_with_lines(stretch, first, last)
 }
 
-// The run from `first` to `last` reaches less than half the stretch's length beyond it on both
-// sides.
+// The run from `first` to `last` overhangs the stretch by less than half its length on both sides.
 spec fn is_most_of(stretch: Stretch, first: Reading, last: Reading) -> Bool {
   (from, to) = (stretch.start.tick, stretch.end.tick)
   2 * (from - first.tick) < to - from and 2 * (last.tick - to) < to - from

@@ -40,7 +40,7 @@ pub fn lay_out(readings: [Reading], jumps: Jumps, max_gap: Int) -> List<Span> {
   spans
 }
 
-// The fitting is given one run at a time, so it can't reach across a break.
+// The fitting is given one run at a time, so it can't cross a break.
 fn add_run(edit spans: List<Span>, run: [Reading]) {
   require run.size > 0
   proved require every at in 1..run.size { run[at - 1].tick < run[at].tick }

@@ -35,7 +35,7 @@ internal fn Total.add(edit self, span: Span, from: Tick, to: Tick) {
   proved require @covered >= 0 and @uncovered >= 0 and @covered + @uncovered <= from - first_tick
   proved require 0 <= @estimated_ticks <= @uncovered
 
-  claim identical(@held(), with_part((old self).held(), span, from, to))
+  claim identical(@contents(), with_part((old self).contents(), span, from, to))
   claim if span is :uncovered(hole)
       and hole.is_nonnegative()
       and not (old @estimated_amount < 0.0) {
@@ -83,10 +83,10 @@ pub spec fn Total.accounts_for(self, from: Int, to: Int) -> Bool {
 // The total is made of just the parts of the spans that are inside the window. This fixes every bit
 // of it, so any two totals that meet it are the same.
 internal spec fn Total.is_total_of(self, spans: [Span], from: Tick, to: Tick) -> Bool {
-  identical(@held(), contents(spans, from, to))
+  identical(@contents(), contents(spans, from, to))
 }
 
-internal spec fn Total.held(self) -> Contents {
+internal spec fn Total.contents(self) -> Contents {
   Contents {
     amount: @amount,
     error: @error,

@@ -5,7 +5,8 @@ import ./readings { Reading, Tick }
 // This leaves an F64 enough room for the total of any window, and for the steps of fitting a curve.
 pub const max_rate = 1e250
 
-// Says why readings were refused. Each number is the index of a reading.
+// Says why readings were refused. Each number is the index of a reading. `:rate_out_of_range` is
+// about `max_rate`, and never about the meter's range.
 pub type BadReadings = rate_out_of_range(Int) | out_of_order(Int) | repeated_tick(Int)
 
 pub BadReadings is Shown {
@@ -18,8 +19,8 @@ pub BadReadings is Shown {
   }
 }
 
-// Each reading has a rate in range, and is later than the one before or makes a pair with it at a
-// jump.
+// Each reading has a rate no larger than `max_rate`, and is later than the one before or makes a
+// pair with it at a jump.
 pub spec fn is_valid(readings: [Reading], jumps: [Tick]) -> Bool {
   every at in 0..readings.size { is_valid_at(readings, at, jumps) }
 }

@@ -150,9 +150,9 @@ pub spec fn are_apart(estimates: [Estimate], from: Int, to: Int) -> Bool {
     and every at in 1..estimates.size { estimates[at - 1].to <= estimates[at].from }
 }
 
-pub spec fn adds_up_to(estimates: [Estimate], held: Contents) -> Bool {
-  estimates.sum(estimate => estimate.to - estimate.from) == held.estimated_ticks
-    and identical(amount_of(estimates), held.estimated_amount)
+pub spec fn adds_up_to(estimates: [Estimate], inside: Contents) -> Bool {
+  estimates.sum(estimate => estimate.to - estimate.from) == inside.estimated_ticks
+    and identical(amount_of(estimates), inside.estimated_amount)
 }
 
 // Adds up a list of estimates, from the first on.

@@ -2,7 +2,7 @@
 part of stretch
 
 // A parabola that passes the dip check has no negative area anywhere, apart from rounding. This is
-// about the formula that `area` uses, before it's held at zero.
+// about the formula that `area` uses, before its floor at zero.
 pub proof fn Stretch.formula_stays_above_zero(self, from: Tick, to: Tick) {
   require @start.tick <= from <= to <= @end.tick, are_modest(@start.rate, @end.rate)
   require @shape is :parabola(_), not @has_dip()
@@ -147,21 +147,21 @@ proof fn sagging_mean(
   spec b = height(start, end, sag, middle)
 
   // None of the three heights is below zero.
-  height_is_in_range(start, end, sag, low)
-  height_is_in_range(start, end, sag, middle)
-  height_is_in_range(start, end, sag, high)  // The prover can do without this one.
+  height_is_bounded(start, end, sag, low)
+  height_is_bounded(start, end, sag, middle)
+  height_is_bounded(start, end, sag, high)  // The prover can do without this one.
 
   // The formula's term for the sag is the one that Simpson's rule gives.
   simpson(start, end, sag, low, high, share)
   weighted_mean(start + end + 1e-18, first, last, sag * share * share / 6.0, a, b, c)
 }
 
-spec fn is_in_range(height: F64, scale: F64) -> Bool { -2e-12 * scale <= height <= 2.0 * scale }
+spec fn is_bounded(height: F64, scale: F64) -> Bool { -2e-12 * scale <= height <= 2.0 * scale }
 
-proof fn height_is_in_range(start: F64, end: F64, sag: F64, share: F64) {
+proof fn height_is_bounded(start: F64, end: F64, sag: F64, share: F64) {
   require are_modest(start, end), 0.0 <= sag <= 1e21, not dips(start, end, sag), is_share(share)
 
-  claim is_in_range(height(start, end, sag, share), start + end + 1e-18)
+  claim is_bounded(height(start, end, sag, share), start + end + 1e-18)
 
   stays_above_zero(start, end, sag, share)
 }
@@ -175,10 +175,7 @@ proof fn simpson(start: F64, end: F64, sag: F64, low: F64, high: F64, share: F64
 }
 
 proof fn weighted_mean(scale: F64, first: F64, last: F64, drop: F64, a: F64, b: F64, c: F64) {
-  require 1e-18 <= scale <= 1e21,
-    is_in_range(a, scale),
-    is_in_range(b, scale),
-    is_in_range(c, scale)
+  require 1e-18 <= scale <= 1e21, is_bounded(a, scale), is_bounded(b, scale), is_bounded(c, scale)
   require (first - a).abs() <= 2e-13 * scale, (last - c).abs() <= 2e-13 * scale
 
   spec most = (a + c - 2.0 * b) / 3.0 + 2e-13 * scale

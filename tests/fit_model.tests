@@ -218,7 +218,7 @@ test "each stretch has the model's rule, areas and error" (seed: u64) {
   for _ in 0..20 { expect_fit_as_in_model(random_run(edit rng), edit rng) }
 }
 
-// The readings on each side reach less than half the long stretch's length, just half, or more.
+// The readings on each side go on for less than half the long stretch's length, just half, or more.
 test "a run that's mostly one stretch has the model's rules, areas and errors" (seed: u64) {
   var rng = random.new(seed)
   for _ in 0..20 {

@@ -1,5 +1,5 @@
 // Shows that sorting the jumps changes nothing that's claimed of a curve.
-part of reach
+part of estimating
 
 spec fn have_same_ticks(jumps: [Tick], others: [Tick]) -> Bool {
   every tick: Tick { jumps.has(tick) == others.has(tick) }

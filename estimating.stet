@@ -7,7 +7,7 @@ import ./readings { Reading, Tick, is_blank, is_in_order }
 import ./span { Span, are_measured_alike, has_no_estimates }
 import ./timeline { has_runs_apart, is_span_at, lay_out }
 
-part proofs/reach
+part proofs/estimating
 
 // Returns all of a curve's spans, with their estimates.
 pub fn spans_of(

@@ -4,13 +4,14 @@ pub module
 
 must only panic explicitly
 
-import ./breaks
-import ./estimating { is_filled_at, only_the_set_of_jumps_matters, spans_of }
+import ./breaks { is_run }
+import ./estimating { is_filled_at, spans_of }
 import ./hole
 import ./jumps { Jumps }
 import ./meter
-import ./readings { is_blank, is_in_order, last_tick }
+import ./readings { is_in_order, last_tick }
 import ./search { find_arrival, is_arrival, meets, misses_nothing }
+import ./series { Series }
 import ./span {
   Span, are_measured_alike, has_no_dip, has_nonnegative_holes, is_tiled, tiles_are_in_order,
 }
@@ -39,7 +40,7 @@ pub type Arrival = search.Arrival
 pub type Estimate = hole.Estimate
 pub type EstimateKind = hole.EstimateKind
 
-pub type MaxGap = Int where it >= 0
+pub type MaxGap = series.MaxGap
 pub type Reach = Int where it >= 0
 
 // A window can't end before it starts.
@@ -79,7 +80,7 @@ pub fn Curve.new(
   decaying_tails: Bool = false,
   range: MeterRange = meter.any_rate,
 ) -> Curve fails BadReadings {
-  spec weeded = meter.weeded(readings, range)
+  spec expected = meter.kept_series(readings, range, Jumps(jumps), max_gap)
   claim succeeds == is_valid(readings, jumps)
   claim if succeeds {
     result.left_out_indexes == meter.indexes_outside(readings, range)
@@ -87,43 +88,38 @@ pub fn Curve.new(
 
   // The spans depend on the readings only through those that are kept.
   claim if succeeds {
-    is_in_order(weeded)
-      and identical(result.spans, spans_of(weeded, Jumps(jumps), max_gap, reach, decaying_tails))
+    is_in_order(expected.readings)
+      and identical(result.spans, spans_of(expected, reach, decaying_tails))
   }
 
   claim if succeeds {
-    result.spans.size == weeded.size + 1
-      and every at, span in result.spans { is_span_at(span, weeded, at, jumps, max_gap) }
+    result.spans.size == expected.readings.size + 1
+      and every at, span in result.spans { is_span_at(span, expected, at) }
   }
 
   claim if succeeds {
-    has_runs_apart(result.spans, weeded, weeded.size, jumps, max_gap)
+    has_runs_apart(result.spans, expected, expected.readings.size)
   }
 
   claim if succeeds {
-    every at, span in result.spans {
-      is_filled_at(span, weeded, at, jumps, max_gap, reach, decaying_tails)
-    }
+    every at, span in result.spans { is_filled_at(span, expected, at, reach, decaying_tails) }
   }
 
   // The reach and the tails have no say in what's measured.
-  claim if succeeds {
-    are_measured_alike(result.spans, timeline.lay_out(weeded, Jumps(jumps), max_gap))
-  }
+  claim if succeeds { are_measured_alike(result.spans, timeline.lay_out(expected)) }
 
   marked = Jumps(jumps)
   validate(readings, marked)
-  left_out_indexes = meter.left_out(readings, range)
+  (left_out_indexes, was_first) = meter.sift(readings, range)
   proof meter.nothing_is_left_out(readings, range)
-  proof meter.weeding_keeps_the_order(readings, range)
+  proof meter.keeping_preserves_the_order(readings, range)
 
   // The readings are only copied if some have to go.
-  kept: [Reading] = if left_out_indexes.is_empty() { readings } else { meter.kept(readings, range) }
-  prove identical(kept, weeded)
-  spans = spans_of(kept, marked, max_gap, reach, decaying_tails)
-  proof only_the_set_of_jumps_matters(
-    spans, kept, marked.ticks, jumps, max_gap, reach, decaying_tails,
-  )
+  kept: [Reading] = if left_out_indexes.is_empty() { readings } else { meter.keep(readings, range) }
+  series = Series { readings: kept, was_first, jumps: marked, max_gap }
+
+  prove identical(series, expected)
+  spans = spans_of(series, reach, decaying_tails)
   Curve { spans, left_out_indexes }
 }
 

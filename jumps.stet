@@ -17,12 +17,6 @@ pub fn Jumps.has(self, tick: Tick) -> Bool {
   @first_from(tick) == tick
 }
 
-pub fn Jumps.has_between(self, low: Tick, high: Tick) -> Bool {
-  claim result == any jump in @ticks { low < jump < high }
-
-  @first_from(low + 1) is some(jump) and jump < high
-}
-
 pub fn Jumps.first_from(self, tick: Int) -> Tick? {
   claim if result is some(first) { first >= tick and @ticks.has(first) }
   claim every jump in @ticks { jump < tick or (result is some(first) and first <= jump) }

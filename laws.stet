@@ -39,10 +39,11 @@ pub proof fn no_rule_crosses_a_break(
   from: Tick,
   to: Tick,
 ) {
-  spec kept = meter.weeded(readings, range)
+  spec series = meter.kept_series(readings, range, Jumps(jumps), max_gap)
+  spec kept = series.readings
 
-  require is_valid(readings, jumps), breaks.is_run(kept, start, end, jumps, max_gap)
-  require not is_blank(kept[start]), kept[start].tick <= from <= to <= kept[end - 1].tick
+  require is_valid(readings, jumps), is_run(series, start, end)
+  require kept[start].tick <= from <= to <= kept[end - 1].tick
 
   claim is_valid(kept[start..end], [])
   claim if Curve(readings, max_gap, jumps, reach, decaying_tails, range) returns whole
@@ -51,11 +52,14 @@ pub proof fn no_rule_crosses_a_break(
   }
 
   run = kept[start..end]
-  prove is_valid(run, []) by { meter.blanks_end_pairs(readings, jumps, range) }
+  prove is_valid(run, []) by {
+    meter.marks_follow_their_readings(readings, range, readings.size)
+  }
+
   meter.no_range_keeps_all(run, [])
   if Curve(readings, max_gap, jumps, reach, decaying_tails, range) returns whole
       and Curve(kept[start..end], max_gap) returns alone {
-    prove breaks.is_run(run, 0, run.size, [], max_gap)
+    prove is_run(meter.kept_series(run, meter.any_rate, Jumps([]), max_gap), 0, run.size)
     prove identical(whole.spans[start + 1..end], alone.spans[1..run.size])
     tiles_are_in_order(whole.spans)
     window.other_spans_add_nothing(whole.spans, start + 1, end, from, to)
@@ -216,7 +220,7 @@ pub proof fn a_rate_that_is_left_out_has_no_say(
     identical(curve, other)
   }
 
-  meter.faults_are_weeded_alike(readings, others, range)
+  meter.faults_are_left_out_alike(readings, others, range, readings.size)
 }
 
 // With no range, or one that has every reading, all are kept, and the curve is the very same.
@@ -234,7 +238,7 @@ pub proof fn a_range_with_every_reading_changes_nothing(
       and Curve(readings, max_gap, jumps, reach, decaying_tails) returns plain {
     identical(curve, plain)
       and plain.left_out().is_empty()
-      and identical(plain.spans, spans_of(readings, Jumps(jumps), max_gap, reach, decaying_tails))
+      and identical(meter.kept(readings, meter.any_rate), readings)
   }
 
   meter.nothing_is_left_out(readings, range)
@@ -255,10 +259,7 @@ pub proof fn no_reading_changes_sides(
     every span in curve.spans { is_from_its_own_side(span, readings, jumps, range) }
   }
 
-  if is_valid(readings, jumps) {
-    meter.weeding_keeps_each_side(readings, jumps, range)
-    meter.blanks_end_pairs(readings, jumps, range)
-  }
+  meter.marks_follow_their_readings(readings, range, readings.size)
 }
 
 spec fn is_from_its_own_side(

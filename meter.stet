@@ -1,6 +1,8 @@
 // The range of rates that a meter can measure, and which readings it leaves out.
-import ./readings { Reading, Tick, blank, is_blank, is_in_order }
-import ./validation { is_valid, max_rate }
+import ./jumps { Jumps }
+import ./readings { Reading, Tick, is_first_of_pair, is_in_order }
+import ./series { MaxGap, Series }
+import ./validation { is_valid }
 
 part proofs/meter
 
@@ -38,32 +40,32 @@ pub fn MeterRange.new(lowest: F64 = -F64.infinity(), highest: F64 = F64.infinity
 
 pub fn MeterRange.has(self, rate: F64) -> Bool { @lowest <= rate <= @highest }
 
-// Returns the indexes of the readings that are outside a range, in order.
-pub fn left_out(readings: [Reading], range: MeterRange) -> List<Int> {
-  claim result == indexes_outside(readings, range)
+// Returns the indexes of the readings that are outside a range, in order. For each of the others,
+// it returns a mark that says whether it's the first of a pair.
+pub fn sift(readings: [Reading], range: MeterRange) -> (List<Int>, List<Bool>) {
+  claim result.0 == indexes_outside(readings, range)
+  claim result.1 == first_marks(readings, range, readings.size)
 
-  var indexes = List<Int>()
+  var left_out = List<Int>(), marks = List<Bool>()
   for at, reading in readings {
-    if not range.has(reading.rate) { indexes.push(at) }
-  }
+    invariant left_out == indexes_outside(readings[..at], range)
+    invariant marks == first_marks(readings, range, at)
 
-  indexes
-}
-
-// Returns the readings that are inside a range. A pair that loses just its second gets a blank.
-pub fn kept(readings: [Reading], range: MeterRange) -> List<Reading> {
-  claim identical(result, weeded(readings, range))
-
-  var inside = List<Reading>()
-  for reading in readings {
     if range.has(reading.rate) {
-      inside.push(reading)
-    } else if inside.last()?.tick == reading.tick {
-      inside.push(blank(reading.tick))
+      marks.push(at + 1 < readings.size and readings[at + 1].tick == reading.tick)
+    } else {
+      left_out.push(at)
     }
   }
 
-  inside
+  (left_out, marks)
+}
+
+// Returns the readings that are inside a range.
+pub fn keep(readings: [Reading], range: MeterRange) -> List<Reading> {
+  claim identical(result, kept(readings, range))
+
+  readings.filter(reading => range.has(reading.rate))
 }
 
 pub spec fn indexes_outside(readings: [Reading], range: MeterRange) -> [Int] {
@@ -76,19 +78,43 @@ pub spec fn indexes_outside(readings: [Reading], range: MeterRange) -> [Int] {
   if range.has(last.rate) { before } else { before + [readings.size - 1] }
 }
 
-pub spec fn weeded(readings: [Reading], range: MeterRange) -> [Reading] {
-  claim result.size <= readings.size
+pub spec fn kept(readings: [Reading], range: MeterRange) -> [Reading] {
+  readings.filter(reading => range.lowest <= reading.rate <= range.highest)
+}
 
-  // Apart from blanks, it has all of the readings that are within the limits, and no others.
-  claim identical(
-    result.filter(reading => not is_blank(reading)),
-    readings.filter(reading => range.lowest <= reading.rate <= range.highest),
-  )
+// Has a mark for each reading that's kept, among those before the index `end`.
+pub spec fn first_marks(readings: [Reading], range: MeterRange, end: Int) -> [Bool] {
+  require 0 <= end <= readings.size
 
-  last = readings.last() else return []
-  before = weeded(readings[..readings.size - 1], range)
-  if range.has(last.rate) { return before + [last] }
-  if before.last()?.tick == last.tick { before + [blank(last.tick)] } else { before }
+  claim result.size == kept(readings[..end], range).size
+  claim if (every reading in readings { range.has(reading.rate) }) {
+    result.size == end and every at, mark in result { mark == is_first_of_pair(readings, at) }
+  }
+
+  if end == 0 { return [] }
+  before = first_marks(readings, range, end - 1)
+  if range.has(readings[end - 1].rate) {
+    before + [is_first_of_pair(readings, end - 1)]
+  } else {
+    before
+  }
+}
+
+// Returns the series that a curve should be fitted to.
+pub spec fn kept_series(
+  readings: [Reading],
+  range: MeterRange,
+  jumps: Jumps,
+  max_gap: MaxGap,
+) -> Series {
+  require readings.size <= 1 << 48
+
+  Series {
+    readings: kept(readings, range),
+    was_first: first_marks(readings, range, readings.size),
+    jumps,
+    max_gap,
+  }
 }
 
 // The two lists are the same, but for rates that are outside the range in both.
@@ -115,8 +141,4 @@ pub spec fn is_given(
   range.has(reading.rate) and any at in 0..readings.size {
     identical(readings[at], reading) and is_first_of_pair(readings, at) == as_first
   }
-}
-
-spec fn is_first_of_pair(readings: [Reading], at: Int) -> Bool {
-  0 <= at < readings.size - 1 and readings[at].tick == readings[at + 1].tick
 }

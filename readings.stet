@@ -22,9 +22,7 @@ pub spec fn is_in_order(readings: [Reading]) -> Bool {
   every at in 1..readings.size { readings[at - 1].tick <= readings[at].tick }
 }
 
-// A blank has no rate, and takes the place of a pair's second reading if just that is left out.
-// Without it, the first would be taken for the rate after the jump. It's joined to nothing, and
-// nothing is estimated from it. A caller can't give one, since `validate` refuses NaN.
-pub fn blank(tick: Tick) -> Reading { Reading { tick, rate: F64.nan() } }
-
-pub fn is_blank(reading: Reading) -> Bool { reading.rate.is_nan() }
+// Two readings at one tick are a pair, which gives the rates before and after a jump there.
+pub spec fn is_first_of_pair(readings: [Reading], at: Int) -> Bool {
+  0 <= at < readings.size - 1 and readings[at].tick == readings[at + 1].tick
+}

@@ -3,74 +3,54 @@ part of meter
 
 pub proof fn nothing_is_left_out(readings: [Reading], range: MeterRange) {
   claim if (every reading in readings { range.has(reading.rate) }) {
-    identical(weeded(readings, range), readings) and indexes_outside(readings, range).is_empty()
+    identical(kept(readings, range), readings) and indexes_outside(readings, range).is_empty()
   }
 
   if readings.size > 0 { nothing_is_left_out(readings[..readings.size - 1], range) }
 }
 
-pub proof fn weeding_keeps_the_order(readings: [Reading], range: MeterRange) {
+pub proof fn keeping_preserves_the_order(readings: [Reading], range: MeterRange) {
   require is_in_order(readings)
 
-  claim is_in_order(weeded(readings, range))
-  claim every reading in weeded(readings, range) {
-    reading.tick <= readings[readings.size - 1].tick
-  }
+  claim is_in_order(kept(readings, range))
+  claim every reading in kept(readings, range) { reading.tick <= readings[readings.size - 1].tick }
 
   if readings.size > 0 {
-    weeding_keeps_the_order(readings[..readings.size - 1], range)
+    keeping_preserves_the_order(readings[..readings.size - 1], range)
   }
 }
 
-pub proof fn faults_are_weeded_alike(readings: [Reading], others: [Reading], range: MeterRange) {
-  require differ_only_in_faults(readings, others, range)
+// The readings before the index `end` are kept and marked alike in both lists.
+pub proof fn faults_are_left_out_alike(
+  readings: [Reading],
+  others: [Reading],
+  range: MeterRange,
+  end: Int,
+) {
+  require differ_only_in_faults(readings, others, range), 0 <= end <= readings.size
 
-  claim identical(weeded(readings, range), weeded(others, range))
-  claim indexes_outside(readings, range) == indexes_outside(others, range)
+  claim identical(kept(readings[..end], range), kept(others[..end], range))
+  claim first_marks(readings, range, end) == first_marks(others, range, end)
+  claim indexes_outside(readings[..end], range) == indexes_outside(others[..end], range)
 
-  last = readings.size - 1
-  if last >= 0 {
-    faults_are_weeded_alike(readings[..last], others[..last], range)
-  }
+  if end > 0 { faults_are_left_out_alike(readings, others, range, end - 1) }
 }
 
-// Each reading that's kept is one of the caller's, and is the first of a pair exactly if it was.
-pub proof fn weeding_keeps_each_side(readings: [Reading], jumps: [Tick], range: MeterRange) {
-  require is_valid(readings, jumps)
+// Each reading that's kept is one of the caller's, and has the mark that it should.
+pub proof fn marks_follow_their_readings(readings: [Reading], range: MeterRange, end: Int) {
+  require 0 <= end <= readings.size
 
-  claim every at, reading in weeded(readings, range) {
-    is_blank(reading)
-      or is_given(reading, is_first_of_pair(weeded(readings, range), at), readings, range)
+  claim every at, reading in kept(readings[..end], range) {
+    is_given(reading, first_marks(readings, range, end)[at], readings, range)
   }
 
-  if readings.size > 0 {
-    weeding_keeps_the_order(readings[..readings.size - 1], range)
-    weeding_keeps_each_side(readings[..readings.size - 1], jumps, range)
-  }
-}
-
-// A blank only ever follows a reading that's kept, at the same tick.
-pub proof fn blanks_end_pairs(readings: [Reading], jumps: [Tick], range: MeterRange) {
-  require is_valid(readings, jumps)
-
-  spec inside = weeded(readings, range)
-  claim every at, reading in inside {
-    if is_blank(reading) {
-      at > 0 and inside[at - 1].tick == reading.tick
-    } else {
-      -max_rate <= reading.rate <= max_rate
-    }
-  }
-
-  if readings.size > 0 {
-    blanks_end_pairs(readings[..readings.size - 1], jumps, range)
-  }
+  if end > 0 { marks_follow_their_readings(readings, range, end - 1) }
 }
 
 pub proof fn no_range_keeps_all(readings: [Reading], jumps: [Tick]) {
   require is_valid(readings, jumps)
 
-  claim identical(weeded(readings, any_rate), readings)
+  claim identical(kept(readings, any_rate), readings)
   claim indexes_outside(readings, any_rate).is_empty()
 
   prove every reading in readings { any_rate.has(reading.rate) }

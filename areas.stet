@@ -13,7 +13,8 @@ import ./readings { is_in_order, last_tick }
 import ./search { find_arrival, is_arrival, meets, misses_nothing }
 import ./series { Series }
 import ./span {
-  Span, are_measured_alike, has_no_dip, has_nonnegative_holes, is_tiled, tiles_are_in_order,
+  Span, are_measured_alike, has_no_dip, has_no_estimates, has_nonnegative_holes, is_tiled,
+  tiles_are_in_order,
 }
 import ./stretch
 import ./timeline { has_runs_apart, is_span_at }
@@ -107,6 +108,7 @@ pub fn Curve.new(
 
   // The reach and the tails have no say in what's measured.
   claim if succeeds { are_measured_alike(result.spans, timeline.lay_out(expected)) }
+  claim if succeeds and reach == 0 { has_no_estimates(result.spans) }
 
   marked = Jumps(jumps)
   validate(readings, marked)

@@ -26,6 +26,7 @@ pub fn fill_holes(edit spans: List<Span>, series: Series, reach: Int, decaying_t
   proved require has_no_estimates(spans)
 
   claim are_measured_alike(spans, old spans)
+  claim if reach == 0 { has_no_estimates(spans) }
   claim every at, span in spans { is_span_at(span, series, at) }
   claim every at, span in spans { is_filled_at(span, series, at, reach, decaying_tails) }
 

@@ -179,6 +179,8 @@ pub proof fn estimates_change_nothing_measured(
 
   if Curve(readings, max_gap, jumps, reach, decaying_tails, range) returns curve
       and Curve(readings, max_gap, jumps, range: range) returns plain {
+    prove every at, span in curve.spans { span.to() == plain.spans[at].to() }
+    prove curve.rule_at(from) == plain.rule_at(from)
     window.measures_are_kept(curve.spans, plain.spans, from, to)
     window.empty_holes_add_nothing(plain.spans, from, to)
   }

@@ -11,7 +11,9 @@ import ./thinning { estimate_error }
 pub fn lay_out(series: Series) -> List<Span> {
   proved require is_in_order(series.readings)
 
+  // The claims below go by `may_join`, and would share a slip in it. This one doesn't use it.
   claim before add_run(_, run) { is_unbroken(run, series.jumps.ticks, series.max_gap) }
+
   claim result.size == series.readings.size + 1 and is_tiled(result) and has_no_dip(result)
   claim has_no_estimates(result)
   claim every at, span in result { is_span_at(span, series, at) }

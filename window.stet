@@ -3,7 +3,7 @@
 import ./breaks { Gap }
 import ./hole { Estimate, Hole }
 import ./readings { Tick, last_tick }
-import ./span { Span, are_measured_alike, is_tiled, overlap, tiles_are_in_order }
+import ./span { Span, are_measured_alike, has_no_estimates, is_tiled, overlap, tiles_are_in_order }
 
 part proofs/window
 

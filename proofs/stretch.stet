@@ -225,12 +225,11 @@ proof fn scaled(ticks: F64, mean: F64, least: F64) {
 
 // Checks the formula in `dips` against what it's for: a parabola that it lets by is nowhere below
 // zero, apart from rounding.
-pub proof fn stays_above_zero(start: F64, end: F64, sag: F64, share: F64) {
-  require 0.0 <= start <= 1e20, 0.0 <= end <= 1e20, sag.abs() <= 1e21, 0.0 <= share <= 1.0
+proof fn stays_above_zero(start: F64, end: F64, sag: F64, share: F64) {
+  require are_modest(start, end), sag.abs() <= 1e21, is_share(share)
   require not dips(start, end, sag)
 
-  claim start * (1.0 - share) + end * share - sag * share * (1.0 - share)
-    >= -1e-12 * (start + end) - 1e-30
+  claim height(start, end, sag, share) >= -1e-12 * (start + end) - 1e-30
 
   // With the greatest sag that's allowed, the parabola is the square of a straight line.
   spec rest = 1.0 - share
@@ -238,7 +237,7 @@ pub proof fn stays_above_zero(start: F64, end: F64, sag: F64, share: F64) {
   spec end_root = end.sqrt()
   spec limit = start + end + 2.0 * start_root * end_root
   spec root = start_root * rest - end_root * share
-  spec lowest = start * rest + end * share - limit * share * rest
+  spec lowest = height(start, end, limit, share)
   prove root * root >= 0.0
   prove 0.0 <= start_root <= 1.1e10 and 0.0 <= end_root <= 1.1e10
   prove (start_root * start_root - start).abs() <= 1e-15 * start + 1e-40
@@ -246,7 +245,7 @@ pub proof fn stays_above_zero(start: F64, end: F64, sag: F64, share: F64) {
   prove start_root * end_root <= start + end + 1e-40
   prove sag * share * rest <= limit * share * rest
   prove (lowest - root * root).abs() <= 1e-13 * (start + end) + 1e-31
-  prove start * rest + end * share - sag * share * rest >= lowest
+  prove height(start, end, sag, share) >= lowest
   near_a_square(lowest, root * root, start + end)
 }
 

@@ -59,11 +59,7 @@ pub proof fn measures_are_kept(spans: [Span], others: [Span], from: Tick, to: Ti
 }
 
 pub proof fn empty_holes_add_nothing(spans: [Span], from: Tick, to: Tick) {
-  require every span in spans {
-    if span is :uncovered(hole) {
-      hole.forward_to == span.from() and hole.backward_from == span.to()
-    }
-  }
+  require has_no_estimates(spans)
 
   claim estimated_ticks(spans, from, to) == 0 and identical(estimated_within(spans, from, to), 0.0)
 

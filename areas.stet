@@ -17,7 +17,7 @@ import ./span {
   tiles_are_in_order,
 }
 import ./stretch
-import ./timeline { has_runs_apart, is_span_at }
+import ./timeline { has_runs_apart, is_fitted, is_span_at }
 import ./total
 import ./validation { is_valid, validate }
 import ./window {

@@ -1,4 +1,6 @@
-// The rules that compare one call with another.
+// The rules that compare one call with another. Callers can cite these in their own proofs, so
+// their parameters are part of the package's interface. A law about how a curve is made takes the
+// arguments of `Curve`, in the same order.
 part of areas
 
 // A running total is exactly the total of the window that ends at its tick.
@@ -40,29 +42,34 @@ pub proof fn no_rule_crosses_a_break(
   to: Tick,
 ) {
   spec series = meter.kept_series(readings, range, Jumps(jumps), max_gap)
-  spec kept = series.readings
 
   require is_valid(readings, jumps), is_run(series, start, end)
-  require kept[start].tick <= from <= to <= kept[end - 1].tick
 
-  claim is_valid(kept[start..end], [])
-  claim if Curve(readings, max_gap, jumps, reach, decaying_tails, range) returns whole
-      and Curve(kept[start..end], max_gap) returns alone {
-    identical(whole.total(from, to), alone.total(from, to))
+  spec run = series.readings[start..end]
+
+  require run[0].tick <= from <= to <= run[run.size - 1].tick
+
+  spec curve = Curve(readings, max_gap, jumps, reach, decaying_tails, range)
+  spec alone = Curve(run, max_gap)
+  claim is_valid(run, [])
+  claim if curve succeeds and alone succeeds {
+    identical(curve.total(from, to), alone.total(from, to))
   }
 
-  run = kept[start..end]
   prove is_valid(run, []) by {
     meter.marks_follow_their_readings(readings, range, readings.size)
   }
 
-  meter.no_range_keeps_all(run, [])
-  if Curve(readings, max_gap, jumps, reach, decaying_tails, range) returns whole
-      and Curve(kept[start..end], max_gap) returns alone {
+  if curve succeeds and alone succeeds {
+    meter.no_range_keeps_all(run, [])
+
+    // Both curves fit the same run, and so have the same spans there.
     prove is_run(meter.kept_series(run, meter.any_rate, Jumps([]), max_gap), 0, run.size)
-    prove identical(whole.spans[start + 1..end], alone.spans[1..run.size])
-    tiles_are_in_order(whole.spans)
-    window.other_spans_add_nothing(whole.spans, start + 1, end, from, to)
+    prove is_fitted(curve.spans[start + 1..end], run)  // This keeps the proof quick.
+    prove is_fitted(alone.spans[1..run.size], run)     // So does this.
+    prove identical(curve.spans[start + 1..end], alone.spans[1..run.size])
+    tiles_are_in_order(curve.spans)
+    window.other_spans_add_nothing(curve.spans, start + 1, end, from, to)
     window.other_spans_add_nothing(alone.spans, 1, run.size, from, to)
   }
 }
@@ -87,27 +94,22 @@ pub proof fn estimates_stay_near_their_readings(
   from: Tick,
   to: Tick,
 ) {
-  claim if Curve(readings, max_gap, jumps, reach, decaying_tails, range) returns curve
-      and curve.estimates(from, to) returns listed {
-    every estimate in listed { is_near_a_reading(estimate, readings, jumps, reach, range) }
-  }
-
-  claim if Curve(readings, max_gap, jumps, reach, decaying_tails, range) returns curve
-      and curve.estimates(from, to) returns listed {
+  spec curve = Curve(readings, max_gap, jumps, reach, decaying_tails, range)
+  claim if curve succeeds and curve.estimates(from, to) returns listed {
     every estimate in listed {
-      every tick in estimate.from..estimate.to { curve.rule_at(tick) is none }
+      is_near_a_reading(estimate, readings, jumps, reach, range)
+        and every tick in estimate.from..estimate.to { curve.rule_at(tick) is none }
     }
   }
 
-  if Curve(readings, max_gap, jumps, reach, decaying_tails, range) returns curve {
+  if curve succeeds {
+    no_reading_changes_sides(readings, max_gap, jumps, reach, decaying_tails, range)
     prove every span in curve.spans {
       every estimate: Estimate {
         if is_estimate_in(estimate, span, from, to) {
           is_near_a_reading(estimate, readings, jumps, reach, range)
         }
       }
-    } by {
-      no_reading_changes_sides(readings, max_gap, jumps, reach, decaying_tails, range)
     }
   }
 }
@@ -142,15 +144,15 @@ pub proof fn nonnegative_readings_give_no_negative_estimate(
   require from <= to,
     every reading in readings { reading.rate >= 0.0 or not range.has(reading.rate) }
 
-  claim if Curve(readings, max_gap, jumps, reach, decaying_tails, range) returns curve {
+  spec curve = Curve(readings, max_gap, jumps, reach, decaying_tails, range)
+  claim if curve succeeds {
     not (curve.total(from, to).estimated_amount < 0.0)
       and every estimate in curve.estimates(from, to) { not (estimate.amount < 0.0) }
   }
 
-  if Curve(readings, max_gap, jumps, reach, decaying_tails, range) returns curve {
-    prove has_nonnegative_holes(curve.spans) by {
-      no_reading_changes_sides(readings, max_gap, jumps, reach, decaying_tails, range)
-    }
+  if curve succeeds {
+    no_reading_changes_sides(readings, max_gap, jumps, reach, decaying_tails, range)
+    prove has_nonnegative_holes(curve.spans)
   }
 }
 
@@ -167,8 +169,9 @@ pub proof fn estimates_change_nothing_measured(
 ) {
   require from <= to
 
-  claim if Curve(readings, max_gap, jumps, reach, decaying_tails, range) returns curve
-      and Curve(readings, max_gap, jumps, range: range) returns plain {
+  spec curve = Curve(readings, max_gap, jumps, reach, decaying_tails, range)
+  spec plain = Curve(readings, max_gap, jumps, range: range)
+  claim if curve succeeds and plain succeeds {
     identical(
       Total { ..curve.total(from, to), estimated_ticks: 0, estimated_amount: 0.0 },
       plain.total(from, to),
@@ -177,13 +180,19 @@ pub proof fn estimates_change_nothing_measured(
       and curve.rule_at(from) == plain.rule_at(from)
   }
 
-  if Curve(readings, max_gap, jumps, reach, decaying_tails, range) returns curve
-      and Curve(readings, max_gap, jumps, range: range) returns plain {
-    prove every at, span in curve.spans { span.to() == plain.spans[at].to() }
-    prove curve.rule_at(from) == plain.rule_at(from)
+  if curve succeeds and plain succeeds {
+    rules_are_alike(curve, plain, from)
     window.measures_are_kept(curve.spans, plain.spans, from, to)
     window.empty_holes_add_nothing(plain.spans, from, to)
   }
+}
+
+proof fn rules_are_alike(curve: Curve, other: Curve, tick: Tick) {
+  require are_measured_alike(curve.spans, other.spans)
+
+  claim curve.rule_at(tick) == other.rule_at(tick)
+
+  prove every at, span in curve.spans { span.to() == other.spans[at].to() }
 }
 
 // A curve lists just the readings that are beyond a limit, in order and once each.
@@ -195,7 +204,8 @@ pub proof fn readings_beyond_the_range_are_listed(
   decaying_tails: Bool,
   range: MeterRange,
 ) {
-  claim if Curve(readings, max_gap, jumps, reach, decaying_tails, range) returns curve {
+  spec curve = Curve(readings, max_gap, jumps, reach, decaying_tails, range)
+  claim if curve succeeds {
     listed = curve.left_out()
     (every at in listed { 0 <= at < readings.size })
       and (every next in 1..listed.size { listed[next - 1] < listed[next] })
@@ -217,10 +227,9 @@ pub proof fn a_rate_that_is_left_out_has_no_say(
 ) {
   require meter.differ_only_in_faults(readings, others, range)
 
-  claim if Curve(readings, max_gap, jumps, reach, decaying_tails, range) returns curve
-      and Curve(others, max_gap, jumps, reach, decaying_tails, range) returns other {
-    identical(curve, other)
-  }
+  spec curve = Curve(readings, max_gap, jumps, reach, decaying_tails, range)
+  spec other = Curve(others, max_gap, jumps, reach, decaying_tails, range)
+  claim if curve succeeds and other succeeds { identical(curve, other) }
 
   meter.faults_are_left_out_alike(readings, others, range, readings.size)
 }
@@ -236,8 +245,9 @@ pub proof fn a_range_with_every_reading_changes_nothing(
 ) {
   require every reading in readings { range.lowest <= reading.rate <= range.highest }
 
-  claim if Curve(readings, max_gap, jumps, reach, decaying_tails, range) returns curve
-      and Curve(readings, max_gap, jumps, reach, decaying_tails) returns plain {
+  spec curve = Curve(readings, max_gap, jumps, reach, decaying_tails, range)
+  spec plain = Curve(readings, max_gap, jumps, reach, decaying_tails)
+  claim if curve succeeds and plain succeeds {
     identical(curve, plain)
       and plain.left_out().is_empty()
       and identical(meter.kept(readings, meter.any_rate), readings)
@@ -257,7 +267,8 @@ pub proof fn no_reading_changes_sides(
   decaying_tails: Bool,
   range: MeterRange,
 ) {
-  claim if Curve(readings, max_gap, jumps, reach, decaying_tails, range) returns curve {
+  spec curve = Curve(readings, max_gap, jumps, reach, decaying_tails, range)
+  claim if curve succeeds {
     every span in curve.spans { is_from_its_own_side(span, readings, jumps, range) }
   }
 

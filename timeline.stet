@@ -101,7 +101,7 @@ pub spec fn has_runs_apart(spans: [Span], series: Series, done: Int) -> Bool {
   }
 }
 
-spec fn is_fitted(spans: [Span], run: [Reading]) -> Bool {
+pub spec fn is_fitted(spans: [Span], run: [Reading]) -> Bool {
   spans.size == run.size - 1 and every at, span in spans {
     run[0].tick <= run[at].tick < run[at + 1].tick <= run[run.size - 1].tick
       and identical(span, fit_span(run, at))

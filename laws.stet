@@ -191,8 +191,6 @@ proof fn rules_are_alike(curve: Curve, other: Curve, tick: Tick) {
   require are_measured_alike(curve.spans, other.spans)
 
   claim curve.rule_at(tick) == other.rule_at(tick)
-
-  prove every at, span in curve.spans { span.to() == other.spans[at].to() }
 }
 
 // A curve lists just the readings that are beyond a limit, in order and once each.
@@ -254,7 +252,6 @@ pub proof fn a_range_with_every_reading_changes_nothing(
   }
 
   meter.nothing_is_left_out(readings, range)
-  if is_valid(readings, jumps) { meter.no_range_keeps_all(readings, jumps) }
 }
 
 // Whatever is left out, each stretch and estimate comes from readings that the caller gave, that

@@ -48,9 +48,6 @@ pub fn sift(readings: [Reading], range: MeterRange) -> (List<Int>, List<Bool>) {
 
   var left_out = List<Int>(), marks = List<Bool>()
   for at, reading in readings {
-    invariant left_out == indexes_outside(readings[..at], range)
-    invariant marks == first_marks(readings, range, at)
-
     if range.has(reading.rate) {
       marks.push(at + 1 < readings.size and readings[at + 1].tick == reading.tick)
     } else {

@@ -39,10 +39,6 @@ pub fn find_arrival(spans: [Span], from: Tick, target: F64, basis: Basis) -> Arr
     }
 
     if moment_in_span(total, span, start, target, basis) is some(tick) {
-      prove every earlier in start..tick {
-        if is_one_part(span, earlier, tick) { is_one_span(spans, earlier, tick) }
-      }
-
       total.add(span, start, tick)
       return Arrival { tick, total }
     }

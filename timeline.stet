@@ -28,7 +28,6 @@ pub fn lay_out(series: Series) -> List<Span> {
     invariant 0 <= run_start < at and spans.size == run_start + 1 and has_no_dip(spans)
     invariant every done, span in spans { is_span_at(span, series, done) }
     invariant every joined in run_start + 1..at { may_join(series, joined) }
-    invariant has_no_estimates(spans)
     invariant run_start == 0 or not may_join(series, run_start)
     invariant has_runs_apart(spans, series, run_start)
 

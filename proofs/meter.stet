@@ -52,6 +52,4 @@ pub proof fn no_range_keeps_all(readings: [Reading], jumps: [Tick]) {
 
   claim identical(kept(readings, any_rate), readings)
   claim indexes_outside(readings, any_rate).is_empty()
-
-  prove every reading in readings { any_rate.has(reading.rate) }
 }

@@ -1,4 +1,5 @@
-// Turns readings of a rate, taken at uneven moments, into totals.
+// Turns readings of a rate, taken at uneven moments, into totals. These are the public calls, and
+// AGENTS.md lists the files behind them in the order to read them.
 
 pub module
 

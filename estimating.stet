@@ -20,7 +20,7 @@ pub fn spans_of(series: Series, reach: Int, decaying_tails: Bool) -> List<Span> 
 
 // Adds estimates to the uncovered spans, given the span that ends at each reading and then the one
 // that follows the last.
-pub fn fill_holes(edit spans: List<Span>, series: Series, reach: Int, decaying_tails: Bool) {
+fn fill_holes(edit spans: List<Span>, series: Series, reach: Int, decaying_tails: Bool) {
   require spans.size == series.readings.size + 1, reach >= 0
   proved require every at, span in spans { is_span_at(span, series, at) }
   proved require has_no_estimates(spans)

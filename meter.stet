@@ -104,7 +104,7 @@ pub spec fn kept_series(
   jumps: Jumps,
   max_gap: MaxGap,
 ) -> Series {
-  require readings.size <= 1 << 48
+  require readings.size <= 1 << 48  // Any real list is this short, but a spec's needn't be.
 
   Series {
     readings: kept(readings, range),
